@@ -1,0 +1,44 @@
+// What the network has switched on.
+import csv
+import ./csv_rows
+import ./names { Name }
+
+// How a feature is set while it's on. A switch has no amount, and `pool` names the family that
+// shares the amount. The amount is wide enough for a total of the catalog's allowances.
+pub data Setting { amount: i128? = none, pool: Text? = none }
+
+// One line's features, by name. A feature that's off has no entry.
+pub type Settings = Map<Text, Setting>
+
+pub Setting is Shown {
+  fn text(self) -> Text {
+    level = if @amount is some(amount) { "{amount}" } else { "on" }
+    if @pool is some(family) { "{level} in pool {family}" } else { level }
+  }
+}
+
+type Amount = i128 where it >= 0
+data Row { line: Name, feature: Name, amount: Amount?, pool: Name? }
+Row is csv.Csv
+
+pub data SetTwice { file_line: Int, line: Text, feature: Text }
+
+pub SetTwice is Shown {
+  fn text(self) -> Text {
+    "line {@file_line}: {@line} already has another setting for {@feature}"
+  }
+}
+
+// Returns the settings of each line.
+pub fn parse(text: Str) -> Map<Text, Settings> {
+  var lines = Map<Text, Settings>()
+  csv_rows.each_row<Row>(text, (row, file_line) => {
+    setting = Setting { amount: row.amount, pool: row.pool }
+    edit settings = lines.get_or_insert(row.line, Map())
+    if settings.get_or_insert(row.feature, setting) != setting {
+      fail SetTwice { file_line, line: row.line, feature: row.feature }
+    }
+  })
+
+  lines
+}
