@@ -1,0 +1,16 @@
+// Accounts and settings for tests, written as words, with the bundles of the example catalog.
+import ./account { Account, Purchase }
+import ./catalog { Catalog }
+
+pub const catalog_file: [u8] = embed "../example/catalog.json"
+
+pub fn example_catalog() -> Catalog { catalog.parse(catalog_file.utf8_lossy()) }
+
+fn purchases(names: Str) -> List<Purchase> {
+  bundles = example_catalog().bundles
+  names.words().list().map(name => Purchase { name, bundle: Frozen.of(bundles[name]) })
+}
+
+pub fn buying(active: Str, ended: Str = "") -> Account {
+  Account { family: "lee", active: purchases(active), ended: purchases(ended) }
+}
