@@ -17,7 +17,7 @@ pub data Bundle {
   is_shared: Bool = false,
 }
 
-pub data Catalog { features: Map<Name, Kind>, bundles: Map<Name, Bundle> }
+pub data Catalog { features: Map<Name, Kind>, bundles: Map<Name, Frozen<Bundle>> }
 
 Bundle is Json { is_shared as "shared" }
 Catalog is Json

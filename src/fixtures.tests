@@ -8,7 +8,7 @@ pub fn example_catalog() -> Catalog { catalog.parse(catalog_file.utf8_lossy()) }
 
 fn purchases(names: Str) -> List<Purchase> {
   bundles = example_catalog().bundles
-  names.words().list().map(name => Purchase { name, bundle: Frozen.of(bundles[name]) })
+  names.words().list().map(name => Purchase { name, bundle: bundles[name] })
 }
 
 pub fn buying(active: Str, ended: Str = "") -> Account {

@@ -1,0 +1,50 @@
+import ./fixtures { example_catalog }
+
+// Describes line 1's account, given these rows with spaces between them.
+fn line_1(rows: Str) -> Text {
+  catalog = example_catalog()
+  billing = parse("line,family,bundle,status\n" + rows.replace(" ", "\n"), catalog)
+  account = billing.account("1", catalog) catch doubt { return "{doubt}" }
+  active = account.active.map(purchase => "{purchase.count} {purchase.name}")
+  (active + account.ended.map(purchase => "ended {purchase.name}")).join(", ")
+}
+
+test "a family shares only its shared bundles, and only with its own lines" {
+  others = "2,lee,plus,active 2,lee,family_20,active 3,kim,family_20,active"
+  expect line_1("1,lee,basic,active {others}") == "1 basic, 1 family_20"
+  expect line_1("1,,basic,active {others}") == "1 basic"
+}
+
+test "each purchase counts once, whoever pays" {
+  expect line_1("1,lee,family_20,active 2,lee,family_20,active 1,,top_up,active 1,,top_up,active")
+    == "2 family_20, 2 top_up"
+}
+
+test "a shared bundle ends for a line that leaves, or when its buyer ends it" {
+  expect line_1("1,lee,basic,ended 1,kim,plus,active 2,lee,family_20,active")
+    == "1 plus, ended basic, ended family_20"
+  expect line_1("1,lee,basic,active 2,lee,family_20,ended") == "1 basic, ended family_20"
+}
+
+test "a line that's missing, or in two families, is in doubt" {
+  expect line_1("2,,basic,active") == "billing has no record of this line"
+  expect line_1("1,lee,basic,active 1,kim,travel,active")
+    == "it's billed in several families: kim, lee"
+}
+
+test "a doubtful purchase puts its buyer's whole family in doubt" {
+  buyer = each("1", "2")
+  family = "1,lee,basic,active 2,lee,basic,active"
+  expect line_1("{family} {buyer},,gold,active")
+    == "{buyer} pays for gold, which isn't in the catalog"
+  expect line_1("{family} {buyer},,family_20,active")
+    == "{buyer} pays for the shared bundle family_20, but that row names no family"
+}
+
+test "a retired bundle, or a stranger's unknown one, raises no doubt" {
+  expect line_1("1,lee,basic,active 1,lee,gold,ended 2,kim,gold,active") == "1 basic"
+}
+
+test "an unknown status is refused" {
+  expect line_1("1,,basic,suspended") fails csv.RecordError { column: "status", line: 2, .. }
+}
