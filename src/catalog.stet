@@ -39,6 +39,25 @@ pub InvalidBundle is Shown {
 // Whether the bundle grants this feature, as a switch or with an amount.
 pub fn Bundle.gives(self, feature: Str) -> Bool { @grants.has(feature) or @allowances.has(feature) }
 
+// What has to be on before this bundle's feature comes on. A bundle may grant some of what it
+// requires, and those features don't wait for each other.
+pub fn Bundle.prerequisites(self, feature: Text) -> List<Text> {
+  claim every other: Text { result.has(other) == @puts_before(other, feature) }
+
+  if not @gives(feature) { return [] }
+  is_required = @requires.has(feature)
+  @requires.filter(other => not (is_required and @gives(other)))
+}
+
+pub spec fn Bundle.puts_before(self, first: Text, second: Text) -> Bool {
+  @requires.has(first) and @gives(second) and not (@requires.has(second) and @gives(first))
+}
+
+// Whether the bundle grants one of these features and excludes the other.
+pub fn Bundle.separates(self, one: Str, other: Str) -> Bool {
+  (@excludes.has(one) and @gives(other)) or (@excludes.has(other) and @gives(one))
+}
+
 fn Bundle.mistake(self, feature: Str, listed_as: Kind?) -> Mistake? {
   kind = listed_as else return :unknown_feature
   if kind is not :switch and @grants.has(feature) { return :needs_amount }

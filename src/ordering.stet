@@ -1,0 +1,76 @@
+// What the catalog says about the order of one line's changes.
+import graph
+import ./account { Account, source }
+import ./catalog { Catalog }
+
+// Whether `first` has to be on before `second` comes on.
+pub spec fn is_prerequisite(account: Account, first: Text, second: Text) -> Bool {
+  any purchase in account.active { purchase.bundle.puts_before(first, second) }
+}
+
+fn direct_prerequisites(account: Account, feature: Text) -> List<Text> {
+  claim every other: Text {
+    if is_prerequisite(account, other, feature) { result.has(other) }
+  }
+
+  account.active.flat_map(purchase => purchase.bundle.prerequisites(feature))
+}
+
+// A purchased feature's prerequisites, and theirs in turn.
+pub fn prerequisites(account: Account, feature: Text) -> List<Text> {
+  claim every other: Text {
+    if is_prerequisite(account, other, feature) { result.has(other) }
+  }
+
+  reached = graph.reachable(
+    direct_prerequisites(account, feature),
+    other => direct_prerequisites(account, other),
+  )
+
+  reached.keys().filter(other => other != feature)
+}
+
+// Whether two features mustn't be on together. Ended bundles count, since what they left on the
+// network is still subject to their exclusions.
+pub fn clash(account: Account, one: Text, other: Text) -> Bool {
+  account.active.any(purchase => purchase.bundle.separates(one, other))
+    or account.ended.any(purchase => purchase.bundle.separates(one, other))
+}
+
+// What a feature that's no longer bought relies on. A stray one could have come from any bundle.
+fn former_prerequisites(catalog: Catalog, account: Account, feature: Text) -> List<Text> {
+  if source(account.ended, feature) is none {
+    return catalog.bundles.values().flat_map(bundle => bundle.prerequisites(feature))
+  }
+
+  account.ended.flat_map(purchase => purchase.bundle.prerequisites(feature))
+}
+
+// How the features that a line has on, and hasn't bought, rely on each other.
+pub type Surplus { dependents: Map<Text, Set<Text>>, rank: Map<Text, Int> }
+
+pub fn Surplus.new(catalog: Catalog, account: Account, features: [Text]) -> Surplus {
+  var dependents = Map.of(features, feature => (feature, Set<Text>()))
+  for feature in features {
+    for prerequisite in former_prerequisites(catalog, account, feature) {
+      if edit dependents.get(prerequisite) is some(relying) { relying.add(feature) }
+    }
+  }
+
+  // Features that rely on each other have no right order, and share a rank.
+  edges = features.flat_map(feature => dependents[feature].map(dependent => (feature, dependent)))
+  var rank = Map<Text, Int>()
+  for at, group in graph.strongly_connected_components(features, edges) {
+    for feature in group { rank[feature] = at }
+  }
+
+  Surplus { dependents, rank }
+}
+
+// These surplus features and the ones that rely on them, with each before its prerequisites.
+pub fn Surplus.removal_order(self, features: [Text]) -> List<Text> {
+  claim every feature in features { result.has(feature) }
+
+  affected = graph.reachable(features, feature => @dependents[feature].keys())
+  affected.keys().sorted_by(feature => @rank[feature])
+}
