@@ -1,6 +1,7 @@
 // Accounts and settings for tests, written as words, with the bundles of the example catalog.
 import ./account { Account, Purchase }
 import ./catalog { Catalog }
+import ./network { Setting, Settings }
 
 pub const catalog_file: [u8] = embed "../example/catalog.json"
 
@@ -13,4 +14,14 @@ fn purchases(names: Str) -> List<Purchase> {
 
 pub fn buying(active: Str, ended: Str = "") -> Account {
   Account { family: "lee", active: purchases(active), ended: purchases(ended) }
+}
+
+// Reads words such as "sms data_gb=2 family_gb=20@lee".
+pub fn running(words: Str) -> Settings {
+  Map.of(words.words().list(), word => {
+    (level, pool) = word.cut('@')
+    (feature, digits) = level.cut('=')
+    amount = digits.map(text => i128(text.to_int() else panic("an amount is a number")))
+    (copy feature, Setting { amount, pool })
+  })
 }

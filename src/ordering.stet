@@ -46,10 +46,12 @@ fn former_prerequisites(catalog: Catalog, account: Account, feature: Text) -> Li
   account.ended.flat_map(purchase => purchase.bundle.prerequisites(feature))
 }
 
-// How the features that a line has on, and hasn't bought, rely on each other.
-pub type Surplus { dependents: Map<Text, Set<Text>>, rank: Map<Text, Int> }
+// The features that a line has on and hasn't bought, with each before those that it relies on.
+pub type Surplus { pub readonly removal_order: List<Text>, dependents: Map<Text, Set<Text>> }
 
 pub fn Surplus.new(catalog: Catalog, account: Account, features: [Text]) -> Surplus {
+  claim every feature: Text { result.removal_order.has(feature) == features.has(feature) }
+
   var dependents = Map.of(features, feature => (feature, Set<Text>()))
   for feature in features {
     for prerequisite in former_prerequisites(catalog, account, feature) {
@@ -64,13 +66,14 @@ pub fn Surplus.new(catalog: Catalog, account: Account, features: [Text]) -> Surp
     for feature in group { rank[feature] = at }
   }
 
-  Surplus { dependents, rank }
+  Surplus { removal_order: features.sorted_by(feature => rank[feature]), dependents }
 }
 
-// These surplus features and the ones that rely on them, with each before its prerequisites.
-pub fn Surplus.removal_order(self, features: [Text]) -> List<Text> {
-  claim every feature in features { result.has(feature) }
+// These surplus features and the ones that rely on them, in the order for removal.
+pub fn Surplus.with_dependents(self, features: [Text]) -> List<Text> {
+  claim every feature in features { result.has(feature) == @removal_order.has(feature) }
+  claim every feature in result { @removal_order.has(feature) }
 
   affected = graph.reachable(features, feature => @dependents[feature].keys())
-  affected.keys().sorted_by(feature => @rank[feature])
+  @removal_order.filter(feature => affected.has(feature))
 }

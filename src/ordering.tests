@@ -19,6 +19,6 @@ test "a surplus feature goes after those that rely on it" {
   account = each(buying(""), buying("", ended: "basic hd_voice wifi_calls"))
   features: List<Text> = ["data", "fax", "volte", "wifi_calling"]
   surplus = Surplus.new(example_catalog(), account, features)
-  expect surplus.removal_order(features) == ["wifi_calling", "volte", "data", "fax"]
-  expect surplus.removal_order(["volte"]) == ["wifi_calling", "volte"]
+  expect surplus.removal_order == ["wifi_calling", "volte", "data", "fax"]
+  expect surplus.with_dependents(["volte"]) == ["wifi_calling", "volte"]
 }

@@ -1,0 +1,202 @@
+// Orders the steps that take one line from its live settings to what it has bought.
+import ./account { Account }
+import ./catalog { Catalog }
+import ./network { Setting, Settings }
+import ./ordering { Surplus, clash, is_prerequisite }
+import ./steps { Change, Step, setting_after }
+
+// None of these missing features can come on first.
+pub data Deadlock { features: List<Text> }
+
+// After the `earlier` steps, the feature's prerequisites are on, and no leftover clashes with it.
+pub spec fn may_switch_on(
+  account: Account,
+  live: Settings,
+  earlier: [Step],
+  feature: Text,
+) -> Bool {
+  every other: Text {
+    is_on = setting_after(live, earlier, other) is not none
+    (is_on or not is_prerequisite(account, other, feature))
+      and not (is_on and not account.is_bought(other) and clash(account, feature, other))
+  }
+}
+
+pub spec fn is_in_safe_order(account: Account, live: Settings, steps: [Step]) -> Bool {
+  every at, step in steps {
+    if step.change is :switch_on(_) { may_switch_on(account, live, steps[..at], step.feature) }
+  }
+}
+
+// Each step finds its feature as it expects, and takes it from a wrong setting to the right one.
+pub spec fn only_corrects(live: Settings, wanted: Settings, steps: [Step]) -> Bool {
+  every at, step in steps {
+    step.change.before() == setting_after(live, steps[..at], step.feature)
+      and step.change.before() == live.get(step.feature)
+      and step.change.after() == wanted.get(step.feature)
+      and step.change.before() != step.change.after()
+  }
+}
+
+data Job { account: read Account, live: read Settings, wanted: read Settings, surplus: Surplus }
+
+spec fn Job.is_sound(self) -> Bool {
+  every feature: Text {
+    @wanted.has(feature) == @account.is_bought(feature)
+      and @surplus.removal_order.has(feature) == (@live.has(feature) and not @wanted.has(feature))
+  }
+}
+
+// The steps so far, and the settings that they lead to.
+data Draft { steps: List<Step> = [], now: Settings }
+
+spec fn Draft.is_sound(self, job: Job) -> Bool {
+  (every feature: Text {
+    @now.get(feature) == setting_after(job.live, @steps, feature)
+  })
+    and (every feature: Text {
+      @now.get(feature) == job.live.get(feature) or @now.get(feature) == job.wanted.get(feature)
+    })
+    and only_corrects(job.live, job.wanted, @steps)
+    and is_in_safe_order(job.account, job.live, @steps)
+}
+
+// Adds the step that puts this feature right, unless it's right already.
+fn Draft.correct(edit self, job: Job, feature: Text) {
+  proved require @is_sound(job)
+  proved require if job.wanted.has(feature) and not @now.has(feature) {
+    may_switch_on(job.account, job.live, @steps, feature)
+  }
+
+  claim @is_sound(job)
+  claim @now.get(feature) == job.wanted.get(feature)
+  claim every other: Text { other == feature or @now.get(other) == (old @now).get(other) }
+
+  change = Change.between(@now.get(feature), job.wanted.get(feature)) else return
+  match change.after() {
+    some(setting) => @now[feature] = setting
+    none => _ = @now.swap_remove(feature)
+  }
+
+  @steps.push(Step { feature, change })
+}
+
+// Adjusts or switches off features that were on at the start.
+fn Draft.correct_live(edit self, job: Job, features: [Text]) {
+  proved require @is_sound(job)
+  require features.all(feature => job.live.has(feature))
+
+  claim @is_sound(job)
+  claim every feature in features { @now.get(feature) == job.wanted.get(feature) }
+  claim every other: Text {
+    features.has(other) or @now.get(other) == (old @now).get(other)
+  }
+
+  for at, feature in features {
+    invariant @is_sound(job)
+    invariant every done in features[..at] { @now.get(done) == job.wanted.get(done) }
+    invariant every other: Text {
+      features.has(other) or @now.get(other) == (old @now).get(other)
+    }
+
+    @correct(job, feature)
+  }
+}
+
+// The features that have to go off before this one comes on.
+fn Draft.blockers(self, job: Job, feature: Text) -> List<Text> {
+  claim every other: Text {
+    if @now.has(other) and not job.wanted.has(other) and clash(job.account, feature, other) {
+      result.has(other)
+    }
+  }
+
+  @now.keys().filter(other => not job.wanted.has(other) and clash(job.account, feature, other))
+}
+
+// Switches a feature on, just after switching off whatever is in its way.
+fn Draft.switch_on(edit self, job: Job, feature: Text) {
+  proved require job.is_sound() and @is_sound(job) and job.wanted.has(feature)
+  proved require every other: Text {
+    if is_prerequisite(job.account, other, feature) { @now.has(other) and job.wanted.has(other) }
+  }
+
+  claim @is_sound(job) and @now.has(feature)
+  claim every other, _ in job.wanted {
+    other == feature or @now.has(other) == (old @now).has(other)
+  }
+
+  @correct_live(job, job.surplus.with_dependents(@blockers(job, feature)))
+  @correct(job, feature)
+}
+
+fn Draft.switch_on_missing(edit self, job: Job) {
+  proved require job.is_sound() and job.account.is_consistent() and @is_sound(job)
+
+  claim @is_sound(job)
+  claim if succeeds {
+    every feature, _ in job.wanted { @now.has(feature) }
+  }
+
+  var waiting = job.wanted.keys().filter(feature => not @now.has(feature)).sorted()
+  prerequisites =
+    Map.of(waiting, feature => (feature, ordering.prerequisites(job.account, feature)))
+  prove every feature, listed in prerequisites {
+    every other: Text {
+      if is_prerequisite(job.account, other, feature) { listed.has(other) }
+    }
+  }
+
+  while not waiting.is_empty() {
+    invariant @is_sound(job)
+    invariant every feature in waiting { job.wanted.has(feature) and prerequisites.has(feature) }
+    invariant every feature, _ in job.wanted { @now.has(feature) or waiting.has(feature) }
+
+    ready = waiting.filter(feature => prerequisites[feature].all(other => @now.has(other)))
+
+    // All that can come on without disturbing anything goes first.
+    next = ready.min_by(feature => @blockers(job, feature).size)
+      else fail Deadlock { features: waiting }
+    prove ready.has(next)
+    prove every other in prerequisites[next] { @now.has(other) }
+    @switch_on(job, next)
+    waiting.retain(feature => feature != next)
+  }
+}
+
+fn is_cut(from: Setting, to: Setting) -> Bool {
+  to.amount is some(less) and not (from.amount is some(amount) and amount <= less)
+}
+
+// The features that stay on, with those whose allowances are cut at the end.
+fn kept_features(live: Settings, wanted: Settings) -> List<Text> {
+  claim every feature: Text {
+    result.has(feature) == (live.has(feature) and wanted.has(feature))
+  }
+
+  kept = wanted.keys().filter(feature => live.has(feature))
+  kept.sorted_by(feature => is_cut(live[feature], wanted[feature]))
+}
+
+// New features come on, then allowances are raised, then they're cut, and then the rest goes off. A
+// feature goes off sooner only if it clashes with a new one, or relies on one that does.
+pub fn plan(catalog: Catalog, account: Account, live: Settings, wanted: Settings) -> List<Step> {
+  proved require account.is_consistent()
+  proved require every feature: Text { wanted.has(feature) == account.is_bought(feature) }
+
+  claim if succeeds {
+    every feature: Text { setting_after(live, result, feature) == wanted.get(feature) }
+  }
+
+  claim if succeeds { only_corrects(live, wanted, result) }
+  claim if succeeds { is_in_safe_order(account, live, result) }
+
+  unwanted = live.keys().filter(feature => not wanted.has(feature)).sorted()
+  job = Job { account, live, wanted, surplus: Surplus.new(catalog, account, unwanted) }
+
+  var draft = Draft { now: live }
+  draft.switch_on_missing(job)
+  draft.correct_live(job, kept_features(live, wanted))
+  draft.correct_live(job, job.surplus.removal_order)
+  draft.steps
+}

@@ -1,0 +1,53 @@
+import ./account { Purchase }
+import ./catalog { Bundle }
+import ./fixtures { buying, example_catalog, running }
+
+// The steps, with + for on, - for off and ~ for an adjustment.
+fn planned(account: Account, live: Str) -> Text {
+  catalog = example_catalog()
+  steps = plan(catalog, account, running(live), account.entitlement(catalog.features))
+  steps
+    .map(step => match step.change {
+      :switch_on(_) => "+{step.feature}"
+      :adjust(_, _) => "~{step.feature}"
+      :switch_off(_) => "-{step.feature}"
+    })
+    .join(" ")
+}
+
+test "a line that's right needs no steps" {
+  expect planned(buying("basic"), "sms data data_gb=2") == ""
+}
+
+test "what's new comes on before what's old goes off, and a feature with two grants stays" {
+  expect planned(
+    buying("basic travel hd_voice", ended: "plus"),
+    "sms data hotspot roaming data_gb=10",
+  ) == "+volte ~data_gb -hotspot"
+}
+
+test "an excluded service stays up until its replacement is ready" {
+  expect planned(buying("basic hd_voice wifi_calls"), "voice_3g fax")
+    == "+data +data_gb +sms -voice_3g +volte +wifi_calling -fax"
+}
+
+test "what relies on an excluded feature goes off before it" {
+  expect planned(buying("no_data classic_voice", ended: "plus"), "data roaming fax")
+    == "+voice_3g -roaming -data +data_bar -fax"
+}
+
+test "one allowance is raised before another is cut" {
+  expect planned(buying("basic family_20"), "sms data data_gb=10 family_gb=1@lee")
+    == "~family_gb ~data_gb"
+}
+
+fn add_on(feature: Text, requires: Text) -> Purchase {
+  Purchase { name: feature, bundle: Frozen.of(Bundle { grants: [feature], requires: [requires] }) }
+}
+
+test "features that require each other can't be started, but can be completed or removed" {
+  circle: List<Purchase> = [add_on("sms", requires: "data"), add_on("data", requires: "sms")]
+  expect planned(Account { active: circle }, "") fails Deadlock { features: ["data", "sms"] }
+  expect planned(Account { active: circle }, "sms") == "+data"
+  expect planned(Account { active: [], ended: circle }, "sms data") == "-data -sms"
+}
