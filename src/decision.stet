@@ -1,0 +1,53 @@
+// Decides whether a line is repaired or held. The claims here are the promises made to customers,
+// in terms of what they bought.
+import ./account { Account, Contradiction }
+import ./catalog { Catalog }
+import ./network { Settings }
+import ./repair { Deadlock }
+import ./steps { Step, setting_after }
+
+pub type Decision =
+  | repair(List<Step>)  // empty if the line is right already
+  | contradictory(List<Contradiction>)
+  | deadlocked(Deadlock)
+
+pub fn decide(catalog: Catalog, account: Account, live: Settings) -> Decision {
+  claim (result is :contradictory(_)) == not account.is_consistent()
+
+  // The line ends up with exactly what it bought.
+  claim if result is :repair(steps) {
+    every feature: Text {
+      match setting_after(live, steps, feature) {
+        some(setting) => account.is_bought(feature)
+          and account.is_right_setting(feature, catalog.features.get(feature), setting)
+        none => not account.is_bought(feature)
+      }
+    }
+  }
+
+  claim if result is :repair(steps) { repair.is_in_safe_order(account, live, steps) }
+
+  // Nothing that's paid for goes off, even for a moment.
+  claim if result is :repair(steps) {
+    every step in steps {
+      not (step.change is :switch_off(_) and account.is_bought(step.feature))
+    }
+  }
+
+  // A feature that ends as it began isn't touched.
+  claim if result is :repair(steps) {
+    every step in steps {
+      setting_after(live, steps, step.feature) != live.get(step.feature)
+    }
+  }
+
+  contradictions = account.contradictions()
+  if not contradictions.is_empty() { return :contradictory(contradictions) }
+
+  wanted = account.entitlement(catalog.features)
+  planned = repair.plan(catalog, account, live, wanted) catch deadlock {
+    return :deadlocked(deadlock)
+  }
+
+  :repair(planned)
+}
