@@ -1,0 +1,50 @@
+// Says why the network differs from billing. This is for people, and has no effect on the repairs.
+import ./account { Account, Purchase }
+import ./steps { Change, Step }
+
+pub table Cause | title: Str {
+  plan_change   | "half-finished plan change"
+  stray         | "stray"
+}
+
+// The lists name the active and the ended bundles that grant the feature.
+pub data Explanation { cause: Cause, active: List<Text>, ended: List<Text> }
+
+pub Explanation is Shown {
+  fn text(self) -> Text {
+    (active, ended) = (@active.join(" + "), @ended.join(" + "))
+    evidence = match (@active.is_empty(), @ended.is_empty()) {
+      (true, true) => "no purchase grants it"
+      (true, false) => "left over from {ended}"
+      (false, true) if @cause is :stray => "the setting doesn't come from {active}"
+      (false, true) => "bought with {active}"
+      (false, false) => "bought with {active}, and formerly with {ended}"
+    }
+
+    "{@cause.title}: {evidence}"
+  }
+}
+
+fn granting(purchases: [Purchase], feature: Str) -> List<Text> {
+  purchases.filter(purchase => purchase.bundle.gives(feature)).map(purchase => {
+    if purchase.count == 1 { purchase.name } else { "{purchase.count} x {purchase.name}" }
+  })
+}
+
+// Whether the change gives the customer something that they were paying for and didn't have.
+fn delivers(change: Change) -> Bool {
+  match change {
+    :switch_on(_) => true
+    :switch_off(_) => false
+    :adjust(from, to) => {
+      joins_pool = to.pool is not none and to.pool != from.pool
+      joins_pool or (from.amount is some(had) and to.amount is some(bought) and had < bought)
+    }
+  }
+}
+
+pub fn explain(account: Account, step: Step) -> Explanation {
+  ended = granting(account.ended, step.feature)
+  cause: Cause = if delivers(step.change) or not ended.is_empty() { :plan_change } else { :stray }
+  Explanation { cause, active: granting(account.active, step.feature), ended }
+}
