@@ -3,9 +3,13 @@ import ./account { Account, Purchase }
 import ./catalog { Catalog }
 import ./network { Setting, Settings }
 
-pub const catalog_file: [u8] = embed "../example/catalog.json"
+pub const catalog_file: Str = embed "../example/catalog.json"
+pub const billing_file: Str = embed "../example/billing.csv"
+pub const network_file: Str = embed "../example/network.csv"
+pub const report_file: Str = embed "../example/report.txt"
+pub const repairs_file: Str = embed "../example/repairs.csv"
 
-pub fn example_catalog() -> Catalog { catalog.parse(catalog_file.utf8_lossy()) }
+pub fn example_catalog() -> Catalog { catalog.parse(catalog_file) }
 
 fn purchases(names: Str) -> List<Purchase> {
   bundles = example_catalog().bundles

@@ -8,6 +8,12 @@ import ./steps { Change, Step, setting_after }
 // None of these missing features can come on first.
 pub data Deadlock { features: List<Text> }
 
+pub Deadlock is Shown {
+  fn text(self) -> Text {
+    "circular prerequisites keep these off: {@features.join(", ")}"
+  }
+}
+
 // After the `earlier` steps, the feature's prerequisites are on, and no leftover clashes with it.
 pub spec fn may_switch_on(
   account: Account,

@@ -1,0 +1,106 @@
+// Goes through every line that billing or the network knows, and writes up what it finds.
+import csv
+import ./billing { Billing }
+import ./catalog { Catalog }
+import ./decision { decide }
+import ./explanation { Explanation, explain }
+import ./network { Settings }
+import ./steps { Step }
+
+// `report` is for people, and `repair_list` is CSV for whatever applies the repairs.
+pub data Audit { report: Text, repair_list: Text, held_lines: Int }
+
+data Repair { step: Step, explanation: Explanation }
+type Finding = right | repairs(List<Repair>) | held(reasons: List<Text>)
+
+fn examine(catalog: Catalog, billing: Billing, line: Str, live: Settings) -> Finding {
+  account = billing.account(line, catalog) catch doubt { return :held(["{doubt}"]) }
+  match decide(catalog, account, live) {
+    :repair([]) => :right
+    :repair(steps) =>
+      :repairs(steps.map(step => Repair { step, explanation: explain(account, step) }))
+    :contradictory(contradictions) => :held(contradictions.map(reason => "{reason}"))
+    :deadlocked(deadlock) => :held(["{deadlock}"])
+  }
+}
+
+fn Repair.sentence(self) -> Text {
+  feature = @step.feature
+  action = match @step.change {
+    :switch_on(to) if to.amount is none => "switch on {feature}"
+    :switch_on(to) => "switch on {feature} at {to}"
+    :adjust(from, to) => "adjust {feature} from {from} to {to}"
+    :switch_off(_) => "switch off {feature}"
+  }
+
+  "{action} ({@explanation})"
+}
+
+type Action = on | adjust | off
+
+// A row of the repair list. `amount` and `pool` are the feature's new setting.
+data Row {
+  step: Int,
+  line: Text,
+  action: Action,
+  feature: Text,
+  amount: i128?,
+  pool: Text?,
+  cause: explanation.Cause,
+}
+
+Row is csv.Csv
+
+fn Repair.row(self, number: Int, line: Str) -> Row {
+  action: Action = match @step.change {
+    :switch_on(_) => :on
+    :adjust(_, _) => :adjust
+    :switch_off(_) => :off
+  }
+
+  setting = @step.change.after()
+  Row {
+    step: number,
+    line,
+    action,
+    feature: @step.feature,
+    amount: setting?.amount,
+    pool: setting?.pool,
+    cause: @explanation.cause,
+  }
+}
+
+pub fn run(catalog: Catalog, billing: Billing, network: Map<Text, Settings>) -> Audit {
+  var lines = (billing.lines() + network.keys()).sorted()
+  lines.dedup()
+
+  var report = "", sheet = csv.Writer.for_programs(',', line_ending: :lf)
+  var right = 0, repaired = 0, held = 0, step_count = 0
+  sheet.write_header<Row>()
+  for line in lines {
+    match examine(catalog, billing, line, network.get(line) else Map()) {
+      :right => right += 1
+      :repairs(repairs) => {
+        repaired += 1
+        report.add("{line}: to repair\n")
+        for repair in repairs {
+          step_count += 1
+          report.add("  {step_count}. {repair.sentence()}\n")
+          sheet.write_record(repair.row(step_count, line)) catch _ {
+            panic("a Row fits its own header")
+          }
+        }
+      }
+      :held(reasons) => {
+        held += 1
+        report.add("{line}: held for a person\n")
+        for reason in reasons { report.add("  {reason}\n") }
+      }
+    }
+  }
+
+  report.add("{lines.size.with_noun("line", "lines")}: {right.with_commas()} right, ")
+  report.add("{repaired.with_commas()} to repair in {step_count.with_noun("step", "steps")}, ")
+  report.add("{held.with_commas()} held\n")
+  Audit { report, repair_list: sheet.take_text(), held_lines: held }
+}
