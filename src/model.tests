@@ -1,0 +1,216 @@
+// Makes up small catalogs, families and networks, applies the repair list as it's written, and
+// compares the result with a plain model of the spec. The model calls none of the program's rules.
+import json { Json }
+import random { Rng }
+import ./audit
+import ./billing
+import ./catalog
+import ./network
+
+const switches: List<Text> = ["a", "b", "c", "d"]
+const features: List<Text> = switches + ["gb", "pooled"]
+const lines: List<Text> = ["1", "2", "3"]
+
+data Offer {
+  grants: List<Text>,
+  allowances: Map<Text, Int>,
+  requires: List<Text>,
+  excludes: List<Text>,
+  is_shared: Bool,
+}
+
+Offer is Json { is_shared as "shared" }
+
+data Sale { line: Text, family: Text, bundle: Text, is_active: Bool }
+
+// A line's features, each with its "amount,pool" cells.
+type Live = Map<Text, Text>
+data World { offers: Map<Text, Offer>, sales: List<Sale>, live: Map<Text, Live> }
+
+fn Offer.has(self, feature: Str) -> Bool { (@grants + @allowances.keys()).has(feature) }
+
+fn pick(edit rng: Rng, choices: [Text]) -> Text { choices[rng.below(choices.size)] }
+
+fn some_of(edit rng: Rng, choices: [Text], percent: Int) -> List<Text> {
+  choices.filter(_ => rng.below(100) < percent)
+}
+
+fn random_offer(edit rng: Rng) -> Offer {
+  is_shared = rng.below(3) == 0
+  grants = some_of(edit rng, switches, 45)
+  amounts = some_of(edit rng, if is_shared { ["gb", "pooled"] } else { ["gb"] }, 50)
+  requires = some_of(edit rng, features, 18)
+  others = features.filter(feature => not (grants + amounts + requires).has(feature))
+  allowances = Map.of(amounts, feature => (feature, Int(rng.below(3))))
+  Offer { grants, allowances, requires, excludes: some_of(edit rng, others, 15), is_shared }
+}
+
+fn random_world(edit rng: Rng) -> World {
+  names: List<Text> = ["p", "q", "r", "s", "t"]
+  var world = World {
+    offers: Map.of(names, name => (name, random_offer(edit rng))),
+    sales: [],
+    live: Map(),
+  }
+
+  families: List<Text> = ["", "lee", "lee", "kim"]
+  for line in lines {
+    home = pick(edit rng, families)
+    for _ in 0..rng.below(6) {
+      family = if rng.below(8) == 0 { pick(edit rng, families) } else { home }
+      bundle = if rng.below(50) == 0 { "unlisted" } else { pick(edit rng, names) }
+      world.sales.push(Sale { line, family, bundle, is_active: rng.below(3) > 0 })
+    }
+
+    world.live[line] = Map.of(some_of(edit rng, features + ["fax"], 50), feature => {
+      (feature, pick(edit rng, [",", ",", ",", "1,", "2,", "2,lee"]))
+    })
+  }
+
+  rng.shuffle(edit world.sales)
+  world
+}
+
+fn World.audited(self) -> audit.Audit {
+  kinds = `{"a":"switch","b":"switch","c":"switch","d":"switch","gb":"allowance","pooled":"pool"}`
+  offers = catalog.parse(`{"features":` + kinds + `,"bundles":` + json.encode(@offers) + "}")
+  var billed = "line,family,bundle,status\n", settings = "line,feature,amount,pool\n"
+  for sale in @sales {
+    status = if sale.is_active { "active" } else { "ended" }
+    billed.add("{sale.line},{sale.family},{sale.bundle},{status}\n")
+  }
+
+  for line, live in @live {
+    for feature, cells in live { settings.add("{line},{feature},{cells}\n") }
+  }
+
+  audit.run(offers, billing.parse(billed, offers), network.parse(settings))
+}
+
+fn World.families(self, line: Str) -> Set<Text> {
+  Set.of(
+    @sales
+      .filter(sale => sale.line == line and sale.is_active and sale.family != "")
+      .map(sale => sale.family)
+  )
+}
+
+// The offers that apply to a line, or none if they're unclear or contradictory.
+fn World.bought(self, line: Str) -> List<Offer>? {
+  families = @families(line)
+  if families.size > 1 or not @sales.any(sale => sale.line == line) { return none }
+
+  var bought = List<Offer>()
+  for sale in @sales {
+    if not sale.is_active { continue }
+    if sale.line != line and not @families(sale.line).any(name => families.has(name)) { continue }
+    offer = try @offers.get(sale.bundle)
+    if offer.is_shared and sale.family == "" { return none }
+    if sale.line == line or (offer.is_shared and families.has(sale.family)) { bought.push(offer) }
+  }
+
+  for feature in features {
+    is_granted = bought.any(offer => offer.has(feature))
+    if is_granted and bought.any(offer => offer.excludes.has(feature)) { return none }
+    if not is_granted and bought.any(offer => offer.requires.has(feature)) { return none }
+  }
+
+  bought
+}
+
+fn expected_settings(bought: [Offer], family: Str) -> Live {
+  Map.of(features.filter(feature => bought.any(offer => offer.has(feature))), feature => {
+    total = bought.sum(offer => offer.allowances.get(feature) else 0)
+    cells = match feature {
+      "gb" => "{total},"
+      "pooled" => "{total},{family}"
+      else => ","
+    }
+
+    (feature, cells)
+  })
+}
+
+// Whether all of a feature's prerequisites are on, however indirect.
+fn is_ready(bought: [Offer], live: Live, feature: Text) -> Bool {
+  var needed: List<Text> = [feature], at = 0
+  while at < needed.size {
+    for offer in bought.filter(offer => offer.has(needed[at])) {
+      for other in offer.requires {
+        if not (offer.has(other) and offer.requires.has(needed[at])) { needed.push_unique(other) }
+      }
+    }
+
+    at += 1
+  }
+
+  needed[1..].all(other => live.has(other))
+}
+
+fn can_all_start(bought: [Offer], wanted: Live, take live: Live) -> Bool {
+  for _ in wanted.keys() {
+    for feature, cells in wanted {
+      if is_ready(bought, live, feature) { live[feature] = cells }
+    }
+  }
+
+  wanted.all((feature, _) => live.has(feature))
+}
+
+// Applies one line's rows of the repair list, and checks each one on the way.
+fn apply(rows: [Str], bought: [Offer], wanted: Live, edit live: Live) {
+  for row in rows {
+    [_, _, action, feature, amount, pool, _] = row.split(',').list() else panic("a row has 7 cells")
+    expect live.get(feature) != wanted.get(feature)
+    expect live.has(feature) == (action != "on")
+    if action == "on" {
+      expect is_ready(bought, live, feature)
+      expect not bought.any(
+        offer => offer.has(feature) and offer.excludes.any(other => live.has(other))
+      )
+    }
+
+    if action == "off" {
+      expect not wanted.has(feature)
+      _ = live.swap_remove(feature)
+    } else {
+      live[feature] = "{amount},{pool}"
+    }
+  }
+}
+
+fn World.check_line(self, line: Str, found: audit.Audit) {
+  rows = found.repair_list.lines().filter(row => row.split(',').get(1) == line)
+  is_held = found.report.lines().has("{line}: held for a person")
+  var live = copy @live[line]
+  if live.is_empty() and not @sales.any(sale => sale.line == line) {
+    expect rows.is_empty() and not is_held  // Neither file mentions it.
+    return
+  }
+
+  if is_held { expect rows.is_empty() }
+  bought = @bought(line) else {
+    expect is_held
+    return
+  }
+
+  wanted = expected_settings(bought, @families(line).keys().join(""))
+  expect is_held == not can_all_start(bought, wanted, live)
+  if is_held { return }
+  apply(rows, bought, wanted, edit live)
+  expect live == wanted
+
+  // With no exclusions in play, switching off comes last.
+  if @offers.all((_, offer) => offer.excludes.is_empty()) {
+    expect rows.map(row => row.contains(",off,")).is_sorted()
+  }
+}
+
+test "applying the repair list gives each line what it bought, safely" (seed: u64) {
+  var rng = random.new(seed)
+  for _ in 0..30 {
+    world = random_world(edit rng)
+    found = world.audited()
+    for line in lines { world.check_line(line, found) }
+  }
+}
