@@ -36,6 +36,15 @@ pub InvalidBundle is Shown {
   fn text(self) -> Text { "bundle {@bundle}: {@feature} {@mistake.message}" }
 }
 
+// The JSON library's own message hides a Map's keys, which here say what has to be mended.
+pub data Unreadable { path: Text, reason: Text }
+
+pub Unreadable is Shown {
+  fn text(self) -> Text {
+    if @path.is_empty() { @reason } else { "{@path}: {@reason}" }
+  }
+}
+
 // Whether the bundle grants this feature, as a switch or with an amount.
 pub fn Bundle.gives(self, feature: Str) -> Bool { @grants.has(feature) or @allowances.has(feature) }
 
@@ -72,7 +81,10 @@ fn Bundle.mistake(self, feature: Str, listed_as: Kind?) -> Mistake? {
 
 pub fn parse(text: Str) -> Catalog {
   // A misspelled "excludes" must not be skipped, so the reading is strict.
-  catalog = json.decode_strict<Catalog>(text)
+  catalog = json.decode_strict<Catalog>(text) catch e {
+    fail Unreadable { path: e.path, reason: "{e.reason}" }
+  }
+
   for name, bundle in catalog.bundles {
     for feature in bundle.grants + bundle.allowances.keys() + bundle.requires + bundle.excludes {
       if bundle.mistake(feature, catalog.features.get(feature)) is some(mistake) {

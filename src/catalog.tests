@@ -31,5 +31,9 @@ test "a misspelled key, a negative amount and a repeated or blank name are refus
   bundle =
     each(`{"exclude": ["voice"]}`, `{"allowances": {"gb": -1}}`, `{}, "plan": {}`, `{}, "": {}`)
 
-  expect with_bundle(bundle) fails json.Error { .. }
+  expect with_bundle(bundle) fails Unreadable { .. }
+}
+
+test "a mistake in the JSON names its bundle" {
+  expect with_bundle(`{"shared": 1}`) fails Unreadable { path: "bundles.plan.shared", .. }
 }
