@@ -33,6 +33,10 @@ pub fn prerequisites(account: Account, feature: Text) -> List<Text> {
 // Whether two features mustn't be on together. Ended bundles count, since what they left on the
 // network is still subject to their exclusions.
 pub fn clash(account: Account, one: Text, other: Text) -> Bool {
+  claim every purchase in account.active {
+    if purchase.bundle.gives(one) and purchase.bundle.excludes.has(other) { result }
+  }
+
   account.active.any(purchase => purchase.bundle.separates(one, other))
     or account.ended.any(purchase => purchase.bundle.separates(one, other))
 }
