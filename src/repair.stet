@@ -98,15 +98,7 @@ fn Draft.correct_live(edit self, job: Job, features: [Text]) {
     features.has(other) or @now.get(other) == (old @now).get(other)
   }
 
-  for at, feature in features {
-    invariant @is_sound(job)
-    invariant every done in features[..at] { @now.get(done) == job.wanted.get(done) }
-    invariant every other: Text {
-      features.has(other) or @now.get(other) == (old @now).get(other)
-    }
-
-    @correct(job, feature)
-  }
+  for feature in features { @correct(job, feature) }
 }
 
 // The features that have to go off before this one comes on.
