@@ -5,6 +5,8 @@
 - **Is "excludes" only a sales rule, or can't the network run both?** It's taken as both. The old feature goes off just before the new one comes on, so there's a short gap in it and in what relied on it.
 - **Is a bundle that's billed twice a mistake?** It's taken as two purchases, so its allowances count twice.
 - **Does the network have features that billing doesn't manage?** It's assumed not to. A feature that the catalog doesn't list is stray, and is switched off.
+- **If a family's payer is held for a contradiction, should the others be held too?** Each is judged alone, and keeps the shared bundles that are billed.
+- **Does billing have suspended or future subscriptions?** Only `active` and `ended` are known, and any other status stops the run.
 
 ## Rules that must always hold
 1. After the repairs, my line has exactly what I've bought, with my family's allowances.
@@ -12,4 +14,16 @@
 3. A feature that any of my bundles still grants is never switched off, even for a moment.
 4. What's already right on my line is left alone.
 5. If my purchases contradict each other, a person looks at my line, and no repair touches it.
-6. My old service stays up until the new one is on, unless one excludes the other.
+6. My old service stays up until the new one is on, unless an exclusion forces it, or something that it relies on, off first.
+
+## Other rules
+- A difference is a half-finished plan change if the customer lacks something that's paid for, or if an ended bundle granted the feature. Any other is stray.
+- For a line that has left a family, that family's shared bundles count as ended.
+- An ended bundle's exclusions affect the order of the steps, but never hold a line.
+- An ended bundle that's no longer in the catalog is ignored.
+- Unbought features that rely on each other go off in the order of their names.
+- An allowance of 0 is a feature that's on.
+- The network may repeat a row, but two different settings for a line's feature stop the run.
+- CSV columns may come in any order. Other columns, and spaces around a cell, are ignored.
+- Lines are reported in the order of their names, and those that are right are only counted.
+- The repair list is written for programs, so its cells aren't guarded against a spreadsheet's formulas.
