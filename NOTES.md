@@ -1,12 +1,7 @@
 # Notes
 
 ## Open questions
-- **Should a line that billing has never heard of be switched off?** It's held, since a billing export that was cut short would otherwise disconnect paying customers. A line whose subscriptions have all ended is switched off.
-- **Is "excludes" only a sales rule, or can't the network run both?** It's taken as both. The old feature goes off just before the new one comes on, so there's a short gap in it and in what relied on it.
-- **Is a bundle that's billed twice a mistake?** It's taken as two purchases, so its allowances count twice.
-- **Does the network have features that billing doesn't manage?** It's assumed not to. A feature that the catalog doesn't list is stray, and is switched off.
-- **If a family's payer is held for a contradiction, should the others be held too?** Each is judged alone, and keeps the shared bundles that are billed.
-- **Does billing have suspended or future subscriptions?** Only `active` and `ended` are known, and any other status stops the run.
+None.
 
 ## Rules that must always hold
 1. After the repairs, my line has exactly what I've bought, with my family's allowances.
@@ -17,6 +12,15 @@
 6. My old service stays up until the new one is on, unless an exclusion forces it, or something that it relies on, off first.
 
 ## Other rules
+The owner has decided these:
+- A line that billing has never heard of is held, since a billing export that was cut short would otherwise disconnect paying customers. A line whose subscriptions have all ended is switched off.
+- "Excludes" is a sales rule, and also means that the network can't run both. The old feature goes off just before the new one comes on, so there's a short gap in it and in what relied on it.
+- A bundle that's billed twice is two purchases, so its allowances count twice.
+- Billing manages all of the network's features. One that the catalog doesn't list is stray, and is switched off.
+- If a family's payer is held for a contradiction, the others are each judged alone, and keep the shared bundles that are billed.
+- A subscription is `active` or `ended`, and any other status stops the run.
+
+The rest are the program's own choices:
 - A difference is a half-finished plan change if the customer lacks something that's paid for, or if an ended bundle granted the feature. Any other is stray.
 - For a line that has left a family, that family's shared bundles count as ended.
 - An ended bundle's exclusions affect the order of the steps, but never hold a line.
