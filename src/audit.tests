@@ -27,3 +27,90 @@ test "a line that the network lacks is set up, under its exact name" {
   expect audit.repair_list.ends_with("cause\n1,\"+007,1\",on,voice_3g,,,plan_change\n")
   expect audit.report.ends_with("\n1 line: 0 right, 1 to repair in 1 step, 0 held\n")
 }
+
+// The report on one line that's in no family. Its rows have spaces between them.
+fn report_on(offers: Catalog, line: Str, billed: Str, live: Str) -> Text {
+  billing_rows = billed.words().map(row => "{line},,{row}\n").join("")
+  network_rows = live.words().map(row => "{line},{row}\n").join("")
+  audit = run(
+    offers,
+    billing.parse("line,family,bundle,status\n{billing_rows}", offers),
+    network.parse("line,feature,amount,pool\n{network_rows}"),
+  )
+
+  audit.report.trim_suffix("\n")
+}
+
+test "a stray bar goes off before the feature that it excludes comes on" {
+  expect report_on(example_catalog(), "555-0201", "basic,active", "sms,, data_gb,2, data_bar,,")
+    == """
+      555-0201: to repair
+        1. switch off data_bar (stray: no purchase grants it)
+        2. switch on data (half-finished plan change: bought with basic)
+      1 line: 0 right, 1 to repair in 2 steps, 0 held
+      """
+}
+
+test "a stray feature makes way at the last moment, after what relies on it" {
+  live = "data,, data_gb,2, volte,, wifi_calling,, hotspot,,"
+  expect report_on(example_catalog(), "555-0202", "basic,active classic_voice,active", live) == """
+    555-0202: to repair
+      1. switch on sms (half-finished plan change: bought with basic)
+      2. switch off wifi_calling (stray: no purchase grants it)
+      3. switch off volte (stray: no purchase grants it)
+      4. switch on voice_3g (half-finished plan change: bought with classic_voice)
+      5. switch off hotspot (stray: no purchase grants it)
+    1 line: 0 right, 1 to repair in 5 steps, 0 held
+    """
+}
+
+test "a stray bar goes off last if what it excludes is on already" {
+  expect report_on(example_catalog(), "555-0206", "basic,active", "data,, data_gb,1, data_bar,,")
+    == """
+      555-0206: to repair
+        1. switch on sms (half-finished plan change: bought with basic)
+        2. adjust data_gb from 1 to 2 (half-finished plan change: bought with basic)
+        3. switch off data_bar (stray: no purchase grants it)
+      1 line: 0 right, 1 to repair in 3 steps, 0 held
+      """
+}
+
+// Both `filter` and `data` are sold with an exclusion, and without one.
+fn filter_catalog() -> Catalog {
+  features = `{"data": "switch", "filter": "switch", "fax": "switch"}`
+  bundles = [
+    `"internet": {"grants": ["data"]}`,
+    `"child": {"grants": ["filter"], "excludes": ["data"]}`,
+    `"teen": {"grants": ["filter"]}`,
+    `"data_only": {"grants": ["data"], "excludes": ["fax"]}`,
+  ]
+
+  catalog.parse(`{"features": ` + features + `, "bundles": {` + bundles.join(", ") + "}}")
+}
+
+test "one bundle's exclusion counts for a stray feature, though another grants it without" {
+  expect report_on(filter_catalog(), "555-0203", "internet,active", "filter,,") == """
+    555-0203: to repair
+      1. switch off filter (stray: no purchase grants it)
+      2. switch on data (half-finished plan change: bought with internet)
+    1 line: 0 right, 1 to repair in 2 steps, 0 held
+    """
+}
+
+test "a leftover has only the exclusions of the line's own bundles" {
+  expect report_on(filter_catalog(), "555-0204", "internet,active teen,ended", "filter,,") == """
+    555-0204: to repair
+      1. switch on data (half-finished plan change: bought with internet)
+      2. switch off filter (half-finished plan change: left over from teen)
+    1 line: 0 right, 1 to repair in 2 steps, 0 held
+    """
+}
+
+test "a bundle that the line never had doesn't count for granting the new feature" {
+  expect report_on(filter_catalog(), "555-0205", "internet,active", "fax,,") == """
+    555-0205: to repair
+      1. switch on data (half-finished plan change: bought with internet)
+      2. switch off fax (stray: no purchase grants it)
+    1 line: 0 right, 1 to repair in 2 steps, 0 held
+    """
+}

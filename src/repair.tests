@@ -36,6 +36,12 @@ test "what relies on an excluded feature goes off before it" {
     == "+voice_3g -roaming -data +data_bar -fax"
 }
 
+test "a stray feature, and a leftover that relies on it, stay up while anything else can come on" {
+  expect planned(buying("basic"), "data_bar") == "+data_gb +sms -data_bar +data"
+  expect planned(buying("basic classic_voice", ended: "wifi_calls"), "data volte wifi_calling")
+    == "+data_gb +sms -wifi_calling -volte +voice_3g"
+}
+
 test "one allowance is raised before another is cut" {
   expect planned(buying("basic family_20"), "sms data data_gb=10 family_gb=1@lee")
     == "~family_gb ~data_gb"
