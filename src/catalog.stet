@@ -64,6 +64,9 @@ pub spec fn Bundle.puts_before(self, first: Text, second: Text) -> Bool {
 
 // Whether the bundle grants one of these features and excludes the other.
 pub fn Bundle.separates(self, one: Str, other: Str) -> Bool {
+  claim if @gives(one) and @excludes.has(other) { result }
+  claim if @gives(other) and @excludes.has(one) { result }
+
   (@excludes.has(one) and @gives(other)) or (@excludes.has(other) and @gives(one))
 }
 

@@ -25,7 +25,7 @@ pub fn decide(catalog: Catalog, account: Account, live: Settings) -> Decision {
     }
   }
 
-  claim if result is :repair(steps) { repair.is_in_safe_order(account, live, steps) }
+  claim if result is :repair(steps) { repair.is_in_safe_order(catalog, account, live, steps) }
 
   // Nothing that's paid for goes off, even for a moment.
   claim if result is :repair(steps) {

@@ -118,6 +118,75 @@ fn World.bought(self, line: Str) -> List<Offer>? {
   bought
 }
 
+// The offers that once applied to a line, by its own sales or through a family that it's been in.
+fn World.ended(self, line: Str) -> List<Offer> {
+  @sales.filter_map(sale => {
+    offer = try @offers.get(sale.bundle)
+    was_shared = offer.is_shared
+      and sale.family != ""
+      and @sales.any(own => own.line == line and own.family == sale.family)
+    has_ended = if sale.is_active {
+      was_shared and not @families(line).has(sale.family)
+    } else {
+      was_shared or sale.line == line
+    }
+
+    if has_ended { offer } else { none }
+  })
+}
+
+// A feature that's on and isn't bought, with the offers that it may have come from.
+data Unbought { feature: Text, origins: List<Offer>, stands_in_way_of: List<Text> }
+
+fn World.unbought(self, line: Str, bought: [Offer]) -> List<Unbought> {
+  ended = @ended(line)
+  @live[line].keys().filter(feature => not bought.any(offer => offer.has(feature))).map(feature => {
+    var origins = ended.filter(offer => offer.has(feature))
+    if origins.is_empty() {
+      origins = @offers.values().filter(offer => offer.has(feature))
+    }
+
+    stands_in_way_of = features.filter(other => {
+      origins.any(offer => offer.excludes.has(other))
+        or (ended + bought).any(offer => offer.has(other) and offer.excludes.has(feature))
+    })
+
+    Unbought { feature, origins, stands_in_way_of }
+  })
+}
+
+// An unbought feature, and the other unbought ones that it relies on, however indirectly.
+fn with_supports(unbought: [Unbought], feature: Str) -> List<Unbought> {
+  var found = unbought.filter(item => item.feature == feature), at = 0
+  while at < found.size {
+    item = found[at]
+    for other in unbought {
+      is_needed = item.origins.any(offer => {
+        offer.requires.has(other.feature)
+          and not (offer.has(other.feature) and offer.requires.has(item.feature))
+      })
+
+      if is_needed { found.push_unique(other) }
+    }
+
+    at += 1
+  }
+
+  found
+}
+
+// Features that rely on each other don't count, since one of them has to go first.
+fn is_relied_on(unbought: [Unbought], live: Live, feature: Str) -> Bool {
+  live.keys().any(other => {
+    with_supports(unbought, other).any(item => item.feature == feature)
+      and not with_supports(unbought, feature).any(item => item.feature == other)
+  })
+}
+
+fn is_in_way(unbought: [Unbought], live: Live, feature: Str) -> Bool {
+  unbought.any(item => live.has(item.feature) and item.stands_in_way_of.has(feature))
+}
+
 fn expected_settings(bought: [Offer], family: Str) -> Live {
   Map.of(features.filter(feature => bought.any(offer => offer.has(feature))), feature => {
     total = bought.sum(offer => offer.allowances.get(feature) else 0)
@@ -158,13 +227,14 @@ fn can_all_start(bought: [Offer], wanted: Live, take live: Live) -> Bool {
 }
 
 // Applies one line's rows of the repair list, and checks each one on the way.
-fn apply(rows: [Str], bought: [Offer], wanted: Live, edit live: Live) {
-  for row in rows {
+fn apply(rows: [Str], bought: [Offer], unbought: [Unbought], wanted: Live, edit live: Live) {
+  for at, row in rows {
     [_, _, action, feature, amount, pool, _] = row.split(',').list() else panic("a row has 7 cells")
     expect live.get(feature) != wanted.get(feature)
     expect live.has(feature) == (action != "on")
     if action == "on" {
       expect is_ready(bought, live, feature)
+      expect not is_in_way(unbought, live, feature)
       expect not bought.any(
         offer => offer.has(feature) and offer.excludes.any(other => live.has(other))
       )
@@ -172,6 +242,16 @@ fn apply(rows: [Str], bought: [Offer], wanted: Live, edit live: Live) {
 
     if action == "off" {
       expect not wanted.has(feature)
+      expect not is_relied_on(unbought, live, feature)
+
+      // It goes off early only for the very next feature, once nothing else is free to come on.
+      if rows[at..].first_where(later => later.contains(",on,")) is some(next) {
+        expect is_in_way(with_supports(unbought, feature), live, next.split(',').list()[3])
+        expect wanted.keys().all(other => {
+          live.has(other) or not is_ready(bought, live, other) or is_in_way(unbought, live, other)
+        })
+      }
+
       _ = live.swap_remove(feature)
     } else {
       live[feature] = "{amount},{pool}"
@@ -197,7 +277,7 @@ fn World.check_line(self, line: Str, found: audit.Audit) {
   wanted = expected_settings(bought, @families(line).keys().join(""))
   expect is_held == not can_all_start(bought, wanted, live)
   if is_held { return }
-  apply(rows, bought, wanted, edit live)
+  apply(rows, bought, @unbought(line, bought), wanted, edit live)
   expect live == wanted
 
   // With no exclusions in play, switching off comes last.

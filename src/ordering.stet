@@ -30,6 +30,21 @@ pub fn prerequisites(account: Account, feature: Text) -> List<Text> {
   reached.keys().filter(other => other != feature)
 }
 
+// A stray feature could have come from any bundle that grants it, so it has all their exclusions.
+spec fn stray_excludes(catalog: Catalog, account: Account, stray: Text, feature: Text) -> Bool {
+  not account.is_bought(stray)
+    and (every purchase in account.ended { not purchase.bundle.gives(stray) })
+    and (any _, bundle in catalog.bundles { bundle.gives(stray) and bundle.excludes.has(feature) })
+}
+
+// Whether `other` isn't bought, and has to be off before `feature` comes on.
+pub spec fn must_make_way(catalog: Catalog, account: Account, other: Text, feature: Text) -> Bool {
+  is_excluded = (any purchase in account.active { purchase.bundle.separates(feature, other) })
+    or (any purchase in account.ended { purchase.bundle.separates(feature, other) })
+
+  (is_excluded and not account.is_bought(other)) or stray_excludes(catalog, account, other, feature)
+}
+
 // Whether two features mustn't be on together. Ended bundles count, since what they left on the
 // network is still subject to their exclusions.
 pub fn clash(account: Account, one: Text, other: Text) -> Bool {

@@ -2,7 +2,7 @@
 import ./account { Account }
 import ./catalog { Catalog }
 import ./network { Setting, Settings }
-import ./ordering { Surplus, clash, is_prerequisite }
+import ./ordering { Surplus, clash, is_prerequisite, must_make_way }
 import ./steps { Change, Step, setting_after }
 
 // None of these missing features can come on first.
@@ -14,8 +14,9 @@ pub Deadlock is Shown {
   }
 }
 
-// After the `earlier` steps, the feature's prerequisites are on, and no leftover clashes with it.
+// After the `earlier` steps, the feature's prerequisites are on, and nothing is in its way.
 pub spec fn may_switch_on(
+  catalog: Catalog,
   account: Account,
   live: Settings,
   earlier: [Step],
@@ -24,13 +25,20 @@ pub spec fn may_switch_on(
   every other: Text {
     is_on = setting_after(live, earlier, other) is not none
     (is_on or not is_prerequisite(account, other, feature))
-      and not (is_on and not account.is_bought(other) and clash(account, feature, other))
+      and not (is_on and must_make_way(catalog, account, other, feature))
   }
 }
 
-pub spec fn is_in_safe_order(account: Account, live: Settings, steps: [Step]) -> Bool {
+pub spec fn is_in_safe_order(
+  catalog: Catalog,
+  account: Account,
+  live: Settings,
+  steps: [Step],
+) -> Bool {
   every at, step in steps {
-    if step.change is :switch_on(_) { may_switch_on(account, live, steps[..at], step.feature) }
+    if step.change is :switch_on(_) {
+      may_switch_on(catalog, account, live, steps[..at], step.feature)
+    }
   }
 }
 
@@ -44,7 +52,13 @@ pub spec fn only_corrects(live: Settings, wanted: Settings, steps: [Step]) -> Bo
   }
 }
 
-data Job { account: read Account, live: read Settings, wanted: read Settings, surplus: Surplus }
+data Job {
+  catalog: read Catalog,
+  account: read Account,
+  live: read Settings,
+  wanted: read Settings,
+  surplus: Surplus,
+}
 
 spec fn Job.is_sound(self) -> Bool {
   every feature: Text {
@@ -64,14 +78,14 @@ spec fn Draft.is_sound(self, job: Job) -> Bool {
       @now.get(feature) == job.live.get(feature) or @now.get(feature) == job.wanted.get(feature)
     })
     and only_corrects(job.live, job.wanted, @steps)
-    and is_in_safe_order(job.account, job.live, @steps)
+    and is_in_safe_order(job.catalog, job.account, job.live, @steps)
 }
 
 // Adds the step that puts this feature right, unless it's right already.
 fn Draft.correct(edit self, job: Job, feature: Text) {
   proved require @is_sound(job)
   proved require if job.wanted.has(feature) and not @now.has(feature) {
-    may_switch_on(job.account, job.live, @steps, feature)
+    may_switch_on(job.catalog, job.account, job.live, @steps, feature)
   }
 
   claim @is_sound(job)
@@ -187,10 +201,10 @@ pub fn plan(catalog: Catalog, account: Account, live: Settings, wanted: Settings
   }
 
   claim if succeeds { only_corrects(live, wanted, result) }
-  claim if succeeds { is_in_safe_order(account, live, result) }
+  claim if succeeds { is_in_safe_order(catalog, account, live, result) }
 
   unwanted = live.keys().filter(feature => not wanted.has(feature)).sorted()
-  job = Job { account, live, wanted, surplus: Surplus.new(catalog, account, unwanted) }
+  job = Job { catalog, account, live, wanted, surplus: Surplus.new(catalog, account, unwanted) }
 
   var draft = Draft { now: live }
   draft.switch_on_missing(job)
