@@ -5,8 +5,8 @@ None.
 
 ## Rules that must always hold
 1. After the repairs, my line has exactly what I've bought, with my family's allowances.
-2. Nothing is switched on before its prerequisite, or while something that it excludes is on.
-3. A feature that any of my bundles still grants is never switched off, even for a moment.
+2. Nothing is switched on before its prerequisite, while something that it excludes is on, or beside a stray feature that excludes it by README.md's rule.
+3. A feature that any of my active bundles grants is never switched off, even for a moment.
 4. What's already right on my line is left alone.
 5. If my purchases contradict each other, a person looks at my line, and no repair touches it.
 6. My old service stays up until the new one is on, unless an exclusion forces it, or something that it relies on, off first.

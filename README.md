@@ -54,7 +54,11 @@ Apply each line's steps in order, and stop that line if one fails. `on` and `adj
 2. Allowances are adjusted, with raises before cuts.
 3. Features that aren't bought go off, each before those that it relies on.
 
-If an old feature and a new one exclude each other, the old one goes off just before the new one comes on, along with any leftovers that rely on it.
+An unbought feature that's in a new one's way goes off just before the new one comes on, and the unbought features that rely on it go off first. That waits until nothing else can come on freely. It's in the way if:
+- one of the line's active or ended bundles grants either of the two, and excludes the other
+- or it's stray, as none of those bundles grants it, and any bundle in the catalog grants it and excludes the new feature. It's still explained as stray, and this never holds a line.
+
+Nobody can know which bundle a stray feature came from, so that second rule is a guess. The feature goes off early even if it really came from a bundle with no such exclusion. And the rule goes no further: a bundle that's neither active nor ended for the line doesn't count merely because it grants the new feature, or for a leftover that an ended bundle grants. In those cases the new feature comes on while the old one is still on.
 
 A line is held, and gets no steps, if:
 - one of its bundles excludes what another grants, or requires what none grants
@@ -66,9 +70,10 @@ A line is held, and gets no steps, if:
 Given the bundles that apply to a line and its live settings, these are proved of its steps (src/decision.stet):
 - They leave it with exactly its purchased features, with the right amounts and pool.
 - No step switches a feature on before what its active bundles require (as the table above defines it), or while something that they exclude is on.
+- No step switches a feature on while an unbought one is in its way, by either rule above. That includes a stray feature that excludes it.
 - No step switches off a feature that any active bundle grants, or touches one that's already right.
 - It's held as contradictory exactly when a requirement is unmet or an exclusion is broken.
 
-The rest is only tested: reading the files, finding which bundles apply through a family, the other reasons to hold a line, waiting for indirect prerequisites, the rest of the order, the explanations, and writing the list whole or not at all. One test applies the written list in random small worlds, and compares the outcome with a separate model.
+The rest is only tested: reading the files, finding which bundles apply through a family, the other reasons to hold a line, waiting for indirect prerequisites, the rest of the order (such as that an old service stays up until an exclusion forces it off), the explanations, and writing the list whole or not at all. One test applies the written list in random small worlds, and compares the outcome with a separate model.
 
 Everything is kept in memory. A million lines that needed eight steps each took about 20 seconds and 2.2 GB.

@@ -228,6 +228,7 @@ fn can_all_start(bought: [Offer], wanted: Live, take live: Live) -> Bool {
 
 // Applies one line's rows of the repair list, and checks each one on the way.
 fn apply(rows: [Str], bought: [Offer], unbought: [Unbought], wanted: Live, edit live: Live) {
+  var after_last_on = copy live
   for at, row in rows {
     [_, _, action, feature, amount, pool, _] = row.split(',').list() else panic("a row has 7 cells")
     expect live.get(feature) != wanted.get(feature)
@@ -246,15 +247,18 @@ fn apply(rows: [Str], bought: [Offer], unbought: [Unbought], wanted: Live, edit 
 
       // It goes off early only for the very next feature, once nothing else is free to come on.
       if rows[at..].first_where(later => later.contains(",on,")) is some(next) {
-        expect is_in_way(with_supports(unbought, feature), live, next.split(',').list()[3])
+        expect is_in_way(with_supports(unbought, feature), after_last_on, next.split(',').list()[3])
         expect wanted.keys().all(other => {
-          live.has(other) or not is_ready(bought, live, other) or is_in_way(unbought, live, other)
+          live.has(other)
+            or not is_ready(bought, live, other)
+            or is_in_way(unbought, after_last_on, other)
         })
       }
 
       _ = live.swap_remove(feature)
     } else {
       live[feature] = "{amount},{pool}"
+      if action == "on" { after_last_on = copy live }
     }
   }
 }

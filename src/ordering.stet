@@ -1,7 +1,7 @@
 // What the catalog says about the order of one line's changes.
 import graph
 import ./account { Account, source }
-import ./catalog { Catalog }
+import ./catalog { Bundle, Catalog }
 
 // Whether `first` has to be on before `second` comes on.
 pub spec fn is_prerequisite(account: Account, first: Text, second: Text) -> Bool {
@@ -31,7 +31,7 @@ pub fn prerequisites(account: Account, feature: Text) -> List<Text> {
 }
 
 // A stray feature could have come from any bundle that grants it, so it has all their exclusions.
-spec fn stray_excludes(catalog: Catalog, account: Account, stray: Text, feature: Text) -> Bool {
+pub spec fn stray_excludes(catalog: Catalog, account: Account, stray: Text, feature: Text) -> Bool {
   not account.is_bought(stray)
     and (every purchase in account.ended { not purchase.bundle.gives(stray) })
     and (any _, bundle in catalog.bundles { bundle.gives(stray) and bundle.excludes.has(feature) })
@@ -45,8 +45,8 @@ pub spec fn must_make_way(catalog: Catalog, account: Account, other: Text, featu
   (is_excluded and not account.is_bought(other)) or stray_excludes(catalog, account, other, feature)
 }
 
-// Whether two features mustn't be on together. Ended bundles count, since what they left on the
-// network is still subject to their exclusions.
+// Whether the line's own bundles keep two features apart. Ended ones count, since what they left on
+// the network is still subject to their exclusions.
 pub fn clash(account: Account, one: Text, other: Text) -> Bool {
   claim every purchase in account.active {
     if purchase.bundle.gives(one) and purchase.bundle.excludes.has(other) { result }
@@ -56,24 +56,42 @@ pub fn clash(account: Account, one: Text, other: Text) -> Bool {
     or account.ended.any(purchase => purchase.bundle.separates(one, other))
 }
 
-// What a feature that's no longer bought relies on. A stray one could have come from any bundle.
-fn former_prerequisites(catalog: Catalog, account: Account, feature: Text) -> List<Text> {
-  if source(account.ended, feature) is none {
-    return catalog.bundles.values().flat_map(bundle => bundle.prerequisites(feature))
-  }
-
-  account.ended.flat_map(purchase => purchase.bundle.prerequisites(feature))
+// The bundles that a stray feature could have come from. There are none if it isn't stray.
+fn stray_origins(catalog: Catalog, account: Account, feature: Text) -> List<Frozen<Bundle>> {
+  if (source(account.active, feature) else source(account.ended, feature)) is not none { return [] }
+  catalog.bundles.values().filter(bundle => bundle.gives(feature))
 }
 
-// The features that a line has on and hasn't bought, with each before those that it relies on.
-pub type Surplus { pub readonly removal_order: List<Text>, dependents: Map<Text, Set<Text>> }
+// The features that a line has on and hasn't bought.
+pub type Surplus {
+  pub readonly removal_order: List<Text>,                // each before those that it relies on
+  pub readonly stray_exclusions: Map<Text, List<Text>>,  // empty for an ended bundle's leftover
+  dependents: Map<Text, Set<Text>>,
+}
 
 pub fn Surplus.new(catalog: Catalog, account: Account, features: [Text]) -> Surplus {
   claim every feature: Text { result.removal_order.has(feature) == features.has(feature) }
+  claim every feature, excluded in result.stray_exclusions {
+    every other: Text {
+      excluded.has(other) == stray_excludes(catalog, account, feature, other)
+    }
+  }
 
   var dependents = Map.of(features, feature => (feature, Set<Text>()))
+  var stray_exclusions = Map<Text, List<Text>>()
   for feature in features {
-    for prerequisite in former_prerequisites(catalog, account, feature) {
+    invariant every done, excluded in stray_exclusions {
+      every other: Text {
+        excluded.has(other) == stray_excludes(catalog, account, done, other)
+      }
+    }
+
+    origins = stray_origins(catalog, account, feature)
+    stray_exclusions[feature] = origins.flat_map(bundle => bundle.excludes)
+
+    relied_on = origins.flat_map(bundle => bundle.prerequisites(feature))
+      + account.ended.flat_map(purchase => purchase.bundle.prerequisites(feature))
+    for prerequisite in relied_on {
       if edit dependents.get(prerequisite) is some(relying) { relying.add(feature) }
     }
   }
@@ -85,7 +103,11 @@ pub fn Surplus.new(catalog: Catalog, account: Account, features: [Text]) -> Surp
     for feature in group { rank[feature] = at }
   }
 
-  Surplus { removal_order: features.sorted_by(feature => rank[feature]), dependents }
+  Surplus {
+    removal_order: features.sorted_by(feature => rank[feature]),
+    stray_exclusions,
+    dependents,
+  }
 }
 
 // These surplus features and the ones that rely on them, in the order for removal.

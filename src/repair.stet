@@ -2,7 +2,7 @@
 import ./account { Account }
 import ./catalog { Catalog }
 import ./network { Setting, Settings }
-import ./ordering { Surplus, clash, is_prerequisite, must_make_way }
+import ./ordering { Surplus, clash, is_prerequisite, must_make_way, stray_excludes }
 import ./steps { Change, Step, setting_after }
 
 // None of these missing features can come on first.
@@ -61,10 +61,15 @@ data Job {
 }
 
 spec fn Job.is_sound(self) -> Bool {
-  every feature: Text {
+  (every feature: Text {
     @wanted.has(feature) == @account.is_bought(feature)
       and @surplus.removal_order.has(feature) == (@live.has(feature) and not @wanted.has(feature))
-  }
+  })
+    and (every feature, excluded in @surplus.stray_exclusions {
+      every other: Text {
+        excluded.has(other) == stray_excludes(@catalog, @account, feature, other)
+      }
+    })
 }
 
 // The steps so far, and the settings that they lead to.
@@ -117,13 +122,17 @@ fn Draft.correct_live(edit self, job: Job, features: [Text]) {
 
 // The features that have to go off before this one comes on.
 fn Draft.blockers(self, job: Job, feature: Text) -> List<Text> {
+  proved require job.is_sound()
+
   claim every other: Text {
-    if @now.has(other) and not job.wanted.has(other) and clash(job.account, feature, other) {
-      result.has(other)
-    }
+    result.has(other)
+      == (@now.has(other) and must_make_way(job.catalog, job.account, other, feature))
   }
 
-  @now.keys().filter(other => not job.wanted.has(other) and clash(job.account, feature, other))
+  @now.keys().filter(other => {
+    not job.wanted.has(other)
+      and (clash(job.account, feature, other) or job.surplus.stray_exclusions[other].has(feature))
+  })
 }
 
 // Switches a feature on, just after switching off whatever is in its way.
@@ -191,7 +200,7 @@ fn kept_features(live: Settings, wanted: Settings) -> List<Text> {
 }
 
 // New features come on, then allowances are raised, then they're cut, and then the rest goes off. A
-// feature goes off sooner only if it clashes with a new one, or relies on one that does.
+// feature goes off sooner only if it's in a new one's way, or relies on one that is.
 pub fn plan(catalog: Catalog, account: Account, live: Settings, wanted: Settings) -> List<Step> {
   proved require account.is_consistent()
   proved require every feature: Text { wanted.has(feature) == account.is_bought(feature) }

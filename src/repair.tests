@@ -57,3 +57,9 @@ test "features that require each other can't be started, but can be completed or
   expect planned(Account { active: circle }, "sms") == "+data"
   expect planned(Account { active: [], ended: circle }, "sms data") == "-data -sms"
 }
+
+test "features that rely on each other make way together, in the order of their names" {
+  var account = buying("no_data")
+  account.ended = [add_on("sms", requires: "data"), add_on("data", requires: "sms")]
+  expect planned(account, "sms data") == "-data -sms +data_bar"
+}
