@@ -27,6 +27,7 @@ The rest are the program's own choices:
 - An ended bundle that's no longer in the catalog is ignored.
 - Unbought features that rely on each other go off in the order of their names.
 - An allowance of 0 is a feature that's on.
+- An allowance that the network has on with no amount counts as unlimited, so giving it an amount is a cut. A change of pool is a cut only if the amount falls.
 - The network may repeat a row, but two different settings for a line's feature stop the run.
 - CSV columns may come in any order. Other columns, and spaces around a cell, are ignored.
 - Lines are reported in the order of their names, and those that are right are only counted.

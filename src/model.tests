@@ -63,7 +63,7 @@ fn random_world(edit rng: Rng) -> World {
     }
 
     world.live[line] = Map.of(some_of(edit rng, features + ["fax"], 50), feature => {
-      (feature, pick(edit rng, [",", ",", ",", "1,", "2,", "2,lee"]))
+      (feature, pick(edit rng, [",", ",", ",", "0,", "1,", "2,", "2,lee", "1,kim"]))
     })
   }
 
@@ -226,9 +226,21 @@ fn can_all_start(bought: [Offer], wanted: Live, take live: Live) -> Bool {
   wanted.all((feature, _) => live.has(feature))
 }
 
+// An allowance that's on with no amount has no limit.
+fn level(cells: Str) -> Int { cells.cut(',').0.to_int() else Int.max_value() }
+
+// Whether the line is short of something that it pays for.
+fn lacks(wanted: Live, live: Live, feature: Str) -> Bool {
+  bought = wanted.get(feature) else return false
+  had = live.get(feature) else return true
+  is_switch = switches.has(feature)
+  is_outside_pool = feature == "pooled" and had.cut(',').1 != bought.cut(',').1
+  is_outside_pool or (not is_switch and level(had) < level(bought))
+}
+
 // Applies one line's rows of the repair list, and checks each one on the way.
 fn apply(rows: [Str], bought: [Offer], unbought: [Unbought], wanted: Live, edit live: Live) {
-  var after_last_on = copy live
+  var after_last_on = copy live, has_cut = false
   for at, row in rows {
     [_, _, action, feature, amount, pool, _] = row.split(',').list() else panic("a row has 7 cells")
     expect live.get(feature) != wanted.get(feature)
@@ -241,12 +253,20 @@ fn apply(rows: [Str], bought: [Offer], unbought: [Unbought], wanted: Live, edit 
       )
     }
 
+    if action == "adjust" {
+      expect wanted.all((other, _) => live.has(other))
+      is_cut = level(wanted[feature]) < level(live[feature])
+      expect is_cut or not has_cut
+      has_cut = is_cut
+    }
+
     if action == "off" {
       expect not wanted.has(feature)
       expect not is_relied_on(unbought, live, feature)
 
       // It goes off early only for the very next feature, once nothing else is free to come on.
-      if rows[at..].first_where(later => later.contains(",on,")) is some(next) {
+      if rows[at..].first_where(later => not later.contains(",off,")) is some(next) {
+        expect next.contains(",on,")
         expect is_in_way(with_supports(unbought, feature), after_last_on, next.split(',').list()[3])
         expect wanted.keys().all(other => {
           live.has(other)
@@ -287,6 +307,13 @@ fn World.check_line(self, line: Str, found: audit.Audit) {
   // With no exclusions in play, switching off comes last.
   if @offers.all((_, offer) => offer.excludes.is_empty()) {
     expect rows.map(row => row.contains(",off,")).is_sorted()
+  }
+
+  for row in rows {
+    [_, _, _, feature, _, _, cause] = row.split(',').list() else panic("a row has 7 cells")
+    is_left_over = @ended(line).any(offer => offer.has(feature))
+    is_plan_change = is_left_over or lacks(wanted, @live[line], feature)
+    expect cause == if is_plan_change { "plan_change" } else { "stray" }
   }
 }
 
