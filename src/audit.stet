@@ -1,7 +1,6 @@
 // Goes through every line that billing or the network knows, and writes up what it finds.
 import csv
 import ./billing { Billing }
-import ./catalog { Catalog }
 import ./decision { decide }
 import ./explanation { Explanation, explain }
 import ./network { Settings }
@@ -13,9 +12,9 @@ pub data Audit { report: Text, repair_list: Text, held_lines: Int }
 data Repair { step: Step, explanation: Explanation }
 type Finding = right | repairs(List<Repair>) | held(reasons: List<Text>)
 
-fn examine(catalog: Catalog, billing: Billing, line: Str, live: Settings) -> Finding {
-  account = billing.account(line, catalog) catch doubt { return :held(["{doubt}"]) }
-  match decide(catalog, account, live) {
+fn examine(billing: Billing, line: Text, live: Settings) -> Finding {
+  account = billing.account(line) catch doubt { return :held(["{doubt}"]) }
+  match decide(billing.catalog, account, live) {
     :repair([]) => :right
     :repair(steps) =>
       :repairs(steps.map(step => Repair { step, explanation: explain(account, step) }))
@@ -70,7 +69,7 @@ fn Repair.row(self, number: Int, line: Str) -> Row {
   }
 }
 
-pub fn run(catalog: Catalog, billing: Billing, network: Map<Text, Settings>) -> Audit {
+pub fn run(billing: Billing, network: Map<Text, Settings>) -> Audit {
   var lines = (billing.lines() + network.keys()).sorted()
   lines.dedup()
 
@@ -78,7 +77,7 @@ pub fn run(catalog: Catalog, billing: Billing, network: Map<Text, Settings>) -> 
   var right = 0, repaired = 0, held = 0, step_count = 0
   sheet.write_header<Row>()
   for line in lines {
-    match examine(catalog, billing, line, network.get(line) else Map()) {
+    match examine(billing, line, network.get(line) else Map()) {
       :right => right += 1
       :repairs(repairs) => {
         repaired += 1

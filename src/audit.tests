@@ -1,11 +1,8 @@
+import ./catalog { Catalog }
 import ./fixtures { example_catalog }
 
 fn audit_of(billing_text: Str, network_text: Str) -> Audit {
-  run(
-    example_catalog(),
-    billing.parse(billing_text, example_catalog()),
-    network.parse(network_text),
-  )
+  run(billing.parse(billing_text, example_catalog()), network.parse(network_text))
 }
 
 test "the example's report and repair list" {
@@ -33,7 +30,6 @@ fn report_on(offers: Catalog, line: Str, billed: Str, live: Str) -> Text {
   billing_rows = billed.words().map(row => "{line},,{row}\n").join("")
   network_rows = live.words().map(row => "{line},{row}\n").join("")
   audit = run(
-    offers,
     billing.parse("line,family,bundle,status\n{billing_rows}", offers),
     network.parse("line,feature,amount,pool\n{network_rows}"),
   )

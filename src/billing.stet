@@ -1,13 +1,13 @@
 // Billing's subscriptions, and which of them apply to each line.
-import csv
+part proofs/billing
+
 import ./account { Account, Purchase }
 import ./catalog { Catalog }
 import ./csv_rows
-import ./names { Name }
-
-type Status = active | ended
-data Subscription { line: Name, family: Name?, bundle: Name, status: Status }
-Subscription is csv.Csv
+import ./subscription {
+  Status, Subscription, applies, has_active_purchases, has_ended_purchases, has_doubtful_member,
+  has_joined, has_lapsed, is_doubtful, is_in_doubt, is_member, is_shared_bundle,
+}
 
 // A reason why billing doesn't settle what a line has bought.
 pub type Doubt =
@@ -28,100 +28,365 @@ pub Doubt is Shown {
   }
 }
 
-// The shared bundles that a family's members have bought, and how many of each are active.
-type Family { active: Map<Text, Size> = Map(), ended: Set<Text> = Set(), doubt: Doubt? = none }
+type ByLine = Map<Text, List<Subscription>>
 
-pub type Billing { by_line: Map<Text, List<Subscription>>, families: Map<Text, Family> }
+spec fn is_grouped(rows: [Subscription], by_line: ByLine) -> Bool {
+  (every row in rows { by_line.has(row.line) })
+    and (every line, own in by_line {
+      own.size > 0 and identical(own, rows.filter(row => row.line == line))
+    })
+}
+
+// The shared bundles that a family's members have bought, and how many of each are active.
+type Family { active: Map<Text, Size> = Map(), ended: Set<Text> = Set() }
+
+spec fn shares(
+  catalog: Catalog,
+  row: Subscription,
+  family: Text,
+  bundle: Text,
+  status: Status,
+) -> Bool {
+  row.family == family
+    and row.bundle == bundle
+    and row.status == status
+    and is_shared_bundle(catalog, bundle)
+}
+
+spec fn is_gathered(catalog: Catalog, rows: [Subscription], families: Map<Text, Family>) -> Bool {
+  (every row in rows {
+    if row.family is some(name) { families.has(name) }
+  })
+    and (every name, family in families {
+      every bundle: Text {
+        (family.active.get(bundle) else 0)
+            == rows.count(row => shares(catalog, row, name, bundle, :active))
+          and family.active.get(bundle) != 0
+          and family.ended.has(bundle)
+            == any row in rows { shares(catalog, row, name, bundle, :ended) }
+      }
+    })
+}
+
+pub type Billing {
+  pub readonly rows: ProofOnly<List<Subscription>>,
+  pub readonly catalog: Catalog,
+  by_line: ByLine,
+  families: Map<Text, Family>,
+  family_doubts: Map<Text, Doubt>,
+}
+  claim is_grouped(@rows, @by_line)
+  claim is_gathered(@catalog, @rows, @families)
+  claim every family: Text {
+    @family_doubts.has(family) == has_doubtful_member(@catalog, @rows, family)
+  }
 
 // A line leaves a family when its last subscription there ends.
 fn current_families(subscriptions: [Subscription]) -> List<Text> {
+  claim every name: Text {
+    result.has(name) == any row in subscriptions { row.status is :active and row.family == name }
+  }
+
+  claim result.all_distinct(name => name)
+
   var names = Set<Text>()
-  for subscription in subscriptions {
+  for at, subscription in subscriptions {
+    invariant every name: Text {
+      names.has(name)
+        == any row in subscriptions[..at] { row.status is :active and row.family == name }
+    }
+
     if subscription.status is :active and subscription.family is some(name) { names.add(name) }
   }
 
   names.keys().sorted()
 }
 
-fn Subscription.is_shared(self, catalog: Catalog) -> Bool {
-  catalog.bundles.get(@bundle) is some(bundle) and bundle.is_shared
+fn is_shared(row: Subscription, catalog: Catalog) -> Bool {
+  catalog.bundles.get(row.bundle) is some(bundle) and bundle.is_shared
 }
 
-fn Subscription.doubt(self, catalog: Catalog) -> Doubt? {
-  if @status is :ended { return none }
-  bundle = catalog.bundles.get(@bundle) else return :unknown_bundle(@line, @bundle)
-  if bundle.is_shared and @family is none { :shared_without_family(@line, @bundle) } else { none }
+fn doubt_about(row: Subscription, catalog: Catalog) -> Doubt? {
+  claim (result is not none) == is_doubtful(catalog, row)
+
+  if row.status is :ended { return none }
+  bundle = catalog.bundles.get(row.bundle) else return :unknown_bundle(row.line, row.bundle)
+  if bundle.is_shared and row.family is none {
+    :shared_without_family(row.line, row.bundle)
+  } else {
+    none
+  }
 }
 
-fn gather_families(by_line: Map<Text, List<Subscription>>, catalog: Catalog) -> Map<Text, Family> {
+fn first_doubt(subscriptions: [Subscription], catalog: Catalog) -> Doubt? {
+  claim (result is not none) == any row in subscriptions { is_doubtful(catalog, row) }
+
+  subscriptions.filter_map(row => doubt_about(row, catalog)).first()
+}
+
+fn gather_families(rows: [Subscription], catalog: Catalog) -> Map<Text, Family> {
+  claim is_gathered(catalog, rows, result)
+
   var families = Map<Text, Family>()
-  for _, subscriptions in by_line {
-    for subscription in subscriptions {
-      name = subscription.family else continue
-      edit family = families.get_or_insert(name, Family {})
-      if not subscription.is_shared(catalog) { continue }
-      match subscription.status {
-        :active => family.active.get_or_insert(subscription.bundle, 0) += 1
-        :ended => family.ended.add(subscription.bundle)
-      }
-    }
+  for at, row in rows {
+    invariant is_gathered(catalog, rows[..at], families)
 
-    // A doubtful purchase may have been meant for the buyer's whole family.
-    doubt = first_doubt(subscriptions, catalog) else continue
-    for name in current_families(subscriptions) { families[name].doubt = doubt }
+    name = row.family else continue
+    edit family = families.get_or_insert(name, Family {})
+    if not is_shared(row, catalog) { continue }
+    match row.status {
+      :active => family.active.get_or_insert(row.bundle, 0) += 1
+      :ended => family.ended.add(row.bundle)
+    }
   }
 
   families
 }
 
-fn first_doubt(subscriptions: [Subscription], catalog: Catalog) -> Doubt? {
-  subscriptions.filter_map(subscription => subscription.doubt(catalog)).first()
+spec fn casts_doubt(catalog: Catalog, own: [Subscription], family: Text) -> Bool {
+  (any row in own { is_doubtful(catalog, row) })
+    and (any row in own { row.status is :active and row.family == family })
+}
+
+// A doubtful purchase may have been meant for the buyer's whole family.
+fn gather_doubts(by_line: ByLine, catalog: Catalog) -> Map<Text, Doubt> {
+  claim every family: Text {
+    result.has(family) == any _, own in by_line { casts_doubt(catalog, own, family) }
+  }
+
+  var doubts = Map<Text, Doubt>()
+  for _, subscriptions in by_line {
+    invariant every family: Text {
+      doubts.has(family)
+        == any line, own in by_line { not _rest.has(line) and casts_doubt(catalog, own, family) }
+    }
+
+    doubt = first_doubt(subscriptions, catalog) else continue
+    spec before = doubts
+    names = current_families(subscriptions)
+    for at, name in names {
+      invariant every family: Text {
+        doubts.has(family) == (before.has(family) or names[..at].has(family))
+      }
+
+      doubts[name] = doubt
+    }
+
+    prove every family: Text {
+      names.has(family) == casts_doubt(catalog, subscriptions, family)
+    }
+  }
+
+  doubts
+}
+
+pub fn Billing.new(rows: [Subscription], catalog: Catalog) -> Billing {
+  claim identical(result.rows, rows) and identical(result.catalog, catalog)
+
+  by_line = rows.group_by(row => Text(row.line))
+  family_doubts = gather_doubts(by_line, catalog)
+  Billing {
+    rows: proof_only(rows),
+    catalog,
+    by_line,
+    families: gather_families(rows, catalog),
+    family_doubts,
+  }
 }
 
 pub fn parse(text: Str, catalog: Catalog) -> Billing {
-  var by_line = Map<Text, List<Subscription>>()
-  csv_rows.each_row<Subscription>(text, (row, _) => by_line.get_or_insert(row.line, []).push(row))
-  families = gather_families(by_line, catalog)
-  Billing { by_line, families }
+  var rows = List<Subscription>()
+  csv_rows.each_row<Subscription>(text, (row, _) => rows.push(row))
+  Billing(rows, catalog)
 }
 
 pub fn Billing.lines(self) -> List<Text> { @by_line.keys() }
 
-// What applies to this line: its own subscriptions, and those that its family shares.
-pub fn Billing.account(self, line: Str, catalog: Catalog) -> Account {
+// The family that the line is in. It fails if billing doesn't settle what the line has bought.
+fn Billing.settled_family(self, line: Text) -> Text? {
+  claim fails == is_in_doubt(@catalog, @rows, line)
+  claim if succeeds {
+    every family: Text { (result == family) == is_member(@rows, line, family) }
+  }
+
   subscriptions = @by_line.get(line) else fail Doubt.not_billed
   families = current_families(subscriptions)
+  prove every family: Text { families.has(family) == is_member(@rows, line, family) }
+  prove if families.size > 1 {
+    families[0] != families[1]
+      and is_member(@rows, line, families[0])
+      and is_member(@rows, line, families[1])
+  }
+
   if families.size > 1 { fail Doubt.several_families(families) }
-  if first_doubt(subscriptions, catalog) is some(doubt) { fail doubt }
+  if first_doubt(subscriptions, @catalog) is some(doubt) { fail doubt }
+  family = try families.first()
+  if @family_doubts.get(family) is some(doubt) { fail doubt }
+  family
+}
 
-  var active = Map<Text, Size>(), ended = Set<Text>()
-  for name in Set.of(subscriptions.filter_map(subscription => subscription.family)) {
-    family = @families[name]
-    ended.add_all(family.ended)
-    if families.has(name) {
-      if family.doubt is some(doubt) { fail doubt }
-      active = copy family.active
-    } else {
-      ended.extend(family.active.keys())  // The line has left, so for it these have ended too.
+// How many times each bundle is billed for the line, or for its family to share.
+fn Billing.active_counts(self, line: Text, family: Text?) -> Map<Text, Size> {
+  proved require not is_in_doubt(@catalog, @rows, line)
+  proved require every name: Text { (family == name) == is_member(@rows, line, name) }
+
+  claim every bundle: Text {
+    (result.get(bundle) else 0)
+      == @rows.count(row => row.bundle == bundle and applies(@catalog, @rows, row, line))
+  }
+
+  claim every _, count in result { count > 0 }
+
+  var counts = if family is some(name) { copy @families[name].active } else { Map<Text, Size>() }
+  spec from_family = counts
+  own = @by_line[line]
+  for at, row in own {
+    invariant every _, count in counts { count > 0 }
+    invariant every bundle: Text {
+      (counts.get(bundle) else 0)
+        == (from_family.get(bundle) else 0)
+          + own[..at].count(done => is_unshared_purchase(@catalog, done, bundle))
+    }
+
+    // A shared one was counted with the family's.
+    if row.status is :active and not is_shared(row, @catalog) {
+      counts.get_or_insert(row.bundle, 0) += 1
     }
   }
 
-  for subscription in subscriptions {
-    match subscription.status {
-      :active if subscription.is_shared(catalog) => {}  // It was counted with the family's.
-      :active => active.get_or_insert(subscription.bundle, 0) += 1
-      :ended => ended.add(subscription.bundle)
+  prove every bundle: Text {
+    (counts.get(bundle) else 0)
+      == @rows.count(row => row.bundle == bundle and applies(@catalog, @rows, row, line))
+  } by {
+    counted_once(@catalog, @rows, line, family, bundle)
+  }
+
+  counts
+}
+
+// A family's shared bundles that have ended for a line. If it has left, the active ones have too.
+fn Billing.ended_shares(self, name: Text, has_left: Bool) -> List<Text> {
+  claim every bundle: Text {
+    result.has(bundle) == any row in @rows {
+      shares(@catalog, row, name, bundle, :ended)
+        or (has_left and shares(@catalog, row, name, bundle, :active))
     }
   }
 
-  Account {
-    family: families.first(),
-    active: active.keys().sorted().map(name => {
-      Purchase { name, bundle: catalog.bundles[name], count: active[name] }
-    }),
-    // An ended bundle may have been retired from the catalog.
-    ended: ended.keys()
-      .sorted()
-      .filter_map(name => { Purchase { name, bundle: try catalog.bundles.get(name) } }),
+  family = @families[name]
+  prove every bundle: Text {
+    family.active.has(bundle)
+      == (@rows.count(row => shares(@catalog, row, name, bundle, :active)) > 0)
   }
+
+  prove every bundle: Text {
+    family.active.has(bundle) == any row in @rows { shares(@catalog, row, name, bundle, :active) }
+  }
+
+  if has_left { family.ended.keys() + family.active.keys() } else { family.ended.keys() }
+}
+
+// The bundles that once applied to the line.
+fn Billing.ended_bundles(self, line: Text, current: Text?) -> Set<Text> {
+  proved require every name: Text { (current == name) == is_member(@rows, line, name) }
+
+  claim every bundle: Text {
+    result.has(bundle) == any row in @rows {
+      row.bundle == bundle and has_lapsed(@catalog, @rows, row, line)
+    }
+  }
+
+  own = @by_line[line]
+  var ended = Set<Text>(), joined = Set<Text>()
+  for at, row in own {
+    invariant every bundle: Text {
+      ended.has(bundle) == any done in own[..at] { done.bundle == bundle and done.status is :ended }
+    }
+
+    invariant every name: Text {
+      joined.has(name) == any done in own[..at] { done.family == name }
+    }
+
+    if row.status is :ended { ended.add(row.bundle) }
+    if row.family is some(name) { joined.add(name) }
+  }
+
+  names = joined.keys()
+  prove every name: Text { names.has(name) == has_joined(@rows, line, name) }
+  for at, name in names {
+    invariant every bundle: Text {
+      ended.has(bundle) == any row in @rows {
+        row.bundle == bundle
+          and ((row.status is :ended and row.line == line)
+            or (row.family is some(done)
+              and names[..at].has(done)
+              and is_shared_bundle(@catalog, bundle)
+              and (row.status is :ended or current != done)))
+      }
+    }
+
+    ended.extend(@ended_shares(name, has_left: current != name))
+  }
+
+  ended
+}
+
+fn Billing.active_purchases(self, line: Text, family: Text?) -> List<Purchase> {
+  proved require not is_in_doubt(@catalog, @rows, line)
+  proved require every name: Text { (family == name) == is_member(@rows, line, name) }
+
+  claim has_active_purchases(@catalog, @rows, line, result)
+
+  counts = @active_counts(line, family)
+  prove every row in @rows {
+    if applies(@catalog, @rows, row, line) { counts.has(row.bundle) }
+  } by {
+    prove @rows.count(other => other.bundle == row.bundle and applies(@catalog, @rows, other, line))
+      > 0
+  }
+
+  names = counts.keys().sorted()
+  purchases =
+    names.map(name => Purchase { name, bundle: @catalog.bundles[name], count: counts[name] })
+  prove every at, name in names { purchases[at].name == name }
+  prove every name, _ in counts {
+    any purchase in purchases { purchase.name == name }
+  }
+
+  purchases
+}
+
+// An ended bundle may have been retired from the catalog, and is then left out.
+fn Billing.ended_purchases(self, line: Text, family: Text?) -> List<Purchase> {
+  proved require every name: Text { (family == name) == is_member(@rows, line, name) }
+
+  claim has_ended_purchases(@catalog, @rows, line, result)
+
+  ended = @ended_bundles(line, family)
+  names = ended.keys().filter(name => @catalog.bundles.has(name)).sorted()
+  prove every name: Text {
+    names.has(name) == (ended.has(name) and @catalog.bundles.has(name))
+  }
+
+  purchases = names.map(name => Purchase { name, bundle: @catalog.bundles[name] })
+  prove every at, name in names { purchases[at].name == name }
+  prove every name in names {
+    any purchase in purchases { purchase.name == name }
+  }
+
+  purchases
+}
+
+// What applies to this line: its own subscriptions, and those that its family shares.
+pub fn Billing.account(self, line: Text) -> Account {
+  claim fails == is_in_doubt(@catalog, @rows, line)
+  claim if succeeds {
+    every family: Text { (result.family == family) == is_member(@rows, line, family) }
+  }
+
+  claim if succeeds { has_active_purchases(@catalog, @rows, line, result.active) }
+  claim if succeeds { has_ended_purchases(@catalog, @rows, line, result.ended) }
+
+  family = @settled_family(line)
+  Account { family, active: @active_purchases(line, family), ended: @ended_purchases(line, family) }
 }

@@ -1,10 +1,11 @@
+import csv
 import ./fixtures { example_catalog }
 
 // Describes line 1's account, given these rows with spaces between them.
 fn line_1(rows: Str) -> Text {
   catalog = example_catalog()
   billing = parse("line,family,bundle,status\n" + rows.replace(" ", "\n"), catalog)
-  account = billing.account("1", catalog) catch doubt { return "{doubt}" }
+  account = billing.account("1") catch doubt { return "{doubt}" }
   active = account.active.map(purchase => "{purchase.count} {purchase.name}")
   (active + account.ended.map(purchase => "ended {purchase.name}")).join(", ")
 }

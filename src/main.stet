@@ -40,7 +40,7 @@ fn audit_files(options: Options) -> Audit {
   billed = billing.parse(billing_text, offers) catch e { fail invalid(options.billing, "{e}") }
   network_text = read_input(options.network, options.repairs)
   live = network.parse(network_text) catch e { fail invalid(options.network, "{e}") }
-  audit.run(offers, billed, live)
+  audit.run(billed, live)
 }
 
 // The list is saved first, so that it's there even if the report's reader stops early.

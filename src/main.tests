@@ -111,5 +111,5 @@ test "damaged input causes no panic" (file: u8, position: u16, new_byte: u8?) {
   offers = catalog.parse(texts[0]) catch _ { return }
   billed = billing.parse(texts[1], offers) catch _ { return }
   live = network.parse(texts[2]) catch _ { return }
-  expect audit.run(offers, billed, live).report.ends_with(" held\n")
+  expect audit.run(billed, live).report.ends_with(" held\n")
 }

@@ -84,7 +84,7 @@ fn World.audited(self) -> audit.Audit {
     for feature, cells in live { settings.add("{line},{feature},{cells}\n") }
   }
 
-  audit.run(offers, billing.parse(billed, offers), network.parse(settings))
+  audit.run(billing.parse(billed, offers), network.parse(settings))
 }
 
 fn World.families(self, line: Str) -> Set<Text> {

@@ -1,0 +1,117 @@
+// A row of billing's export, and what the rows mean for a line. The spec functions go through all
+// the rows each time. billing.stet is proved to agree with them, and shares no code with them.
+import csv
+import ./account { Purchase }
+import ./catalog { Catalog }
+import ./names { Name }
+
+pub type Status = active | ended
+pub data Subscription { line: Name, family: Name?, bundle: Name, status: Status }
+pub Subscription is csv.Csv
+
+pub spec fn is_member(rows: [Subscription], line: Text, family: Text) -> Bool {
+  any row in rows {
+    row.line == line and row.status is :active and row.family == family
+  }
+}
+
+// Whether the line is in the family, or once was.
+pub spec fn has_joined(rows: [Subscription], line: Text, family: Text) -> Bool {
+  any row in rows { row.line == line and row.family == family }
+}
+
+pub spec fn is_shared_bundle(catalog: Catalog, name: Text) -> Bool {
+  catalog.bundles.get(name) is some(bundle) and bundle.is_shared
+}
+
+// Whether the row is an active purchase of the line's own, or one that its family shares.
+pub spec fn applies(catalog: Catalog, rows: [Subscription], row: Subscription, line: Text) -> Bool {
+  reaches_line = row.family is some(family)
+    and is_member(rows, line, family)
+    and is_shared_bundle(catalog, row.bundle)
+
+  row.status is :active and (row.line == line or reaches_line)
+}
+
+// Whether the row once applied to the line. Either it has ended, or the line has left its family.
+pub spec fn has_lapsed(
+  catalog: Catalog,
+  rows: [Subscription],
+  row: Subscription,
+  line: Text,
+) -> Bool {
+  was_shared = row.family is some(family)
+    and has_joined(rows, line, family)
+    and is_shared_bundle(catalog, row.bundle)
+    and (row.status is :ended or not is_member(rows, line, family))
+
+  was_shared or (row.status is :ended and row.line == line)
+}
+
+// Whether the row pays for an unknown bundle, or for a shared one with no family to share it.
+pub spec fn is_doubtful(catalog: Catalog, row: Subscription) -> Bool {
+  row.status is :active
+    and (not catalog.bundles.has(row.bundle)
+      or (is_shared_bundle(catalog, row.bundle) and row.family is none))
+}
+
+pub spec fn has_doubtful_member(catalog: Catalog, rows: [Subscription], family: Text) -> Bool {
+  any row in rows {
+    is_doubtful(catalog, row) and is_member(rows, row.line, family)
+  }
+}
+
+// Whether billing leaves it open what the line has bought.
+pub spec fn is_in_doubt(catalog: Catalog, rows: [Subscription], line: Text) -> Bool {
+  (every row in rows { row.line != line })
+    or (any one: Text, other: Text {
+      one != other and is_member(rows, line, one) and is_member(rows, line, other)
+    })
+    or (any row in rows { row.line == line and is_doubtful(catalog, row) })
+    or (any family: Text {
+      is_member(rows, line, family) and has_doubtful_member(catalog, rows, family)
+    })
+}
+
+// The active purchases are the rows that apply to the line, and each of those counts once.
+pub spec fn has_active_purchases(
+  catalog: Catalog,
+  rows: [Subscription],
+  line: Text,
+  purchases: [Purchase],
+) -> Bool {
+  purchases.all_distinct(purchase => purchase.name)
+    and (every row in rows {
+      if applies(catalog, rows, row, line) {
+        any purchase in purchases { purchase.name == row.bundle }
+      }
+    })
+    and (every purchase in purchases {
+      catalog.bundles.get(purchase.name) is some(bundle)
+        and identical(purchase.bundle, bundle)
+        and purchase.count > 0
+        and purchase.count
+          == rows.count(row => row.bundle == purchase.name and applies(catalog, rows, row, line))
+    })
+}
+
+// The ended purchases are the rows that have lapsed, apart from bundles that have left the catalog.
+pub spec fn has_ended_purchases(
+  catalog: Catalog,
+  rows: [Subscription],
+  line: Text,
+  purchases: [Purchase],
+) -> Bool {
+  (every row in rows {
+    if has_lapsed(catalog, rows, row, line) and catalog.bundles.has(row.bundle) {
+      any purchase in purchases { purchase.name == row.bundle }
+    }
+  })
+    and (every purchase in purchases {
+      catalog.bundles.get(purchase.name) is some(bundle)
+        and identical(purchase.bundle, bundle)
+        and (any row in rows {
+          row.bundle == purchase.name and has_lapsed(catalog, rows, row, line)
+        })
+    })
+}
