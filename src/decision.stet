@@ -14,6 +14,12 @@ pub type Decision =
 pub fn decide(catalog: Catalog, account: Account, live: Settings) -> Decision {
   claim (result is :contradictory(_)) == not account.is_consistent()
 
+  // Any other line is repaired, unless some of its missing features all wait for each other.
+  claim if result is :deadlocked(deadlock) { repair.is_deadlock(account, live, deadlock.features) }
+  claim every group: List<Text> {
+    if repair.is_deadlock(account, live, group) { result is not :repair(_) }
+  }
+
   // The line ends up with exactly what it bought.
   claim if result is :repair(steps) {
     every feature: Text {

@@ -2,32 +2,104 @@
 import graph
 import ./account { Account, source }
 import ./catalog { Bundle, Catalog }
+import ./chains { Links, fits, is_linked, leads }
 
 // Whether `first` has to be on before `second` comes on.
 pub spec fn is_prerequisite(account: Account, first: Text, second: Text) -> Bool {
   any purchase in account.active { purchase.bundle.puts_before(first, second) }
 }
 
-fn direct_prerequisites(account: Account, feature: Text) -> List<Text> {
-  claim every other: Text {
-    if is_prerequisite(account, other, feature) { result.has(other) }
-  }
-
-  account.active.flat_map(purchase => purchase.bundle.prerequisites(feature))
+// Whether `other` is one of the feature's prerequisites, or of theirs in turn.
+pub spec fn waits_for(account: Account, feature: Text, other: Text) -> Bool {
+  opaque
+  feature != other
+    and leads(feature, other, (second, first) => is_prerequisite(account, first, second))
 }
 
-// A purchased feature's prerequisites, and theirs in turn.
-pub fn prerequisites(account: Account, feature: Text) -> List<Text> {
-  claim every other: Text {
-    if is_prerequisite(account, other, feature) { result.has(other) }
+pub proof fn waits_for_prerequisite(account: Account, feature: Text, other: Text) {
+  require fits(feature), fits(other)
+
+  claim if is_prerequisite(account, other, feature) { waits_for(account, feature, other) }
+
+  chains.leads_to_itself(feature, (second, first) => is_prerequisite(account, first, second))
+  chains.leads_on(
+    feature,
+    feature,
+    other,
+    (second, first) => is_prerequisite(account, first, second),
+  )
+}
+
+pub proof fn waits_only_for_bought(account: Account, feature: Text, other: Text) {
+  require account.is_consistent(), fits(feature), fits(other)
+
+  claim if waits_for(account, feature, other) { account.is_bought(other) }
+
+  chains.stays_inside(
+    feature,
+    other,
+    (second, first) => is_prerequisite(account, first, second),
+    found => found == feature or account.is_bought(found),
+  )
+}
+
+// The direct prerequisites of each purchased feature.
+fn direct_prerequisites(account: Account) -> Links {
+  claim every feature: Text, other: Text {
+    is_linked(result, feature, other) == is_prerequisite(account, other, feature)
   }
 
-  reached = graph.reachable(
-    direct_prerequisites(account, feature),
-    other => direct_prerequisites(account, other),
-  )
+  var links = Links()
+  for at, purchase in account.active {
+    invariant every feature: Text, other: Text {
+      is_linked(links, feature, other)
+        == any done in account.active[..at] { done.bundle.puts_before(other, feature) }
+    }
 
-  reached.keys().filter(other => other != feature)
+    if purchase.bundle.requires.is_empty() { continue }
+    spec before = links
+    given = purchase.bundle.grants + purchase.bundle.allowances.keys()
+    for position, given_feature in given {
+      invariant every feature: Text, other: Text {
+        is_linked(links, feature, other)
+          == (is_linked(before, feature, other)
+            or (given[..position].has(feature) and purchase.bundle.puts_before(other, feature)))
+      }
+
+      links.get_or_insert(given_feature, []).extend(purchase.bundle.prerequisites(given_feature))
+    }
+  }
+
+  links
+}
+
+// The prerequisites of each of these purchased features, and theirs in turn.
+pub fn prerequisites(account: Account, features: [Text]) -> Map<Text, List<Text>> {
+  claim every feature in features { result.has(feature) }
+  claim every feature, listed in result {
+    every other: Text { listed.has(other) == waits_for(account, feature, other) }
+  }
+
+  var found = Map<Text, List<Text>>()
+  if features.is_empty() { return found }
+  links = direct_prerequisites(account)
+  for at, feature in features {
+    invariant every done in features[..at] { found.has(done) }
+    invariant every done, listed in found {
+      every other: Text { listed.has(other) == waits_for(account, done, other) }
+    }
+
+    starts: List<Text> = [feature]
+    reached = chains.follow(links, starts)
+    proof chains.search_is_exact(
+      starts,
+      reached,
+      (second, first) => is_prerequisite(account, first, second),
+    )
+    found[feature] = reached.filter(other => other != feature)
+  }
+
+  found
 }
 
 // A stray feature could have come from any bundle that grants it, so it has all their exclusions.

@@ -1,12 +1,16 @@
 import ./fixtures { buying, example_catalog }
 
+fn needed_for(feature: Text, bundles: Str) -> List<Text> {
+  prerequisites(buying(bundles), [feature])[feature]
+}
+
 test "prerequisites follow the whole chain" {
-  expect prerequisites(buying("basic hd_voice wifi_calls"), "wifi_calling") == ["volte", "data"]
+  expect needed_for("wifi_calling", "basic hd_voice wifi_calls") == ["volte", "data"]
 }
 
 test "a bundle that grants what it requires puts that first" {
-  expect prerequisites(buying("plus"), "hotspot") == ["data"]
-  expect prerequisites(buying("plus"), "data").is_empty()
+  expect needed_for("hotspot", "plus") == ["data"]
+  expect needed_for("data", "plus").is_empty()
 }
 
 test "an exclusion works both ways, and outlasts its bundle" {

@@ -2,7 +2,7 @@
 import ./account { Account }
 import ./catalog { Catalog }
 import ./network { Setting, Settings }
-import ./ordering { Surplus, clash, is_prerequisite, must_make_way, stray_excludes }
+import ./ordering { Surplus, clash, is_prerequisite, must_make_way, stray_excludes, waits_for }
 import ./steps { Change, Step, setting_after }
 
 // None of these missing features can come on first.
@@ -11,6 +11,15 @@ pub data Deadlock { features: List<Text> }
 pub Deadlock is Shown {
   fn text(self) -> Text {
     "circular prerequisites keep these off: {@features.join(", ")}"
+  }
+}
+
+// Whether these are all missing features, and each waits for another of them.
+pub spec fn is_deadlock(account: Account, live: Settings, features: [Text]) -> Bool {
+  features.size > 0 and every feature in features {
+    account.is_bought(feature)
+      and not live.has(feature)
+      and any other in features { waits_for(account, feature, other) }
   }
 }
 
@@ -24,7 +33,7 @@ pub spec fn may_switch_on(
 ) -> Bool {
   every other: Text {
     is_on = setting_after(live, earlier, other) is not none
-    (is_on or not is_prerequisite(account, other, feature))
+    (is_on or not (is_prerequisite(account, other, feature) or waits_for(account, feature, other)))
       and not (is_on and must_make_way(catalog, account, other, feature))
   }
 }
@@ -135,16 +144,40 @@ fn Draft.blockers(self, job: Job, feature: Text) -> List<Text> {
   })
 }
 
+spec fn Draft.is_ready(self, job: Job, feature: Text) -> Bool {
+  every other: Text {
+    if waits_for(job.account, feature, other) { @now.has(other) }
+  }
+}
+
+fn Draft.has_all(self, features: [Text]) -> Bool {
+  claim result == every feature: Text {
+    if features.has(feature) { @now.has(feature) }
+  }
+
+  features.all(feature => @now.has(feature))
+}
+
 // Switches a feature on, just after switching off whatever is in its way.
 fn Draft.switch_on(edit self, job: Job, feature: Text) {
   proved require job.is_sound() and @is_sound(job) and job.wanted.has(feature)
-  proved require every other: Text {
-    if is_prerequisite(job.account, other, feature) { @now.has(other) and job.wanted.has(other) }
-  }
+  proved require job.account.is_consistent() and @is_ready(job, feature)
 
   claim @is_sound(job) and @now.has(feature)
   claim every other, _ in job.wanted {
     other == feature or @now.has(other) == (old @now).has(other)
+  }
+
+  prove every other: Text {
+    if is_prerequisite(job.account, other, feature) { waits_for(job.account, feature, other) }
+  } by {
+    ordering.waits_for_prerequisite(job.account, feature, other)
+  }
+
+  prove every other: Text {
+    if waits_for(job.account, feature, other) { job.wanted.has(other) }
+  } by {
+    ordering.waits_only_for_bought(job.account, feature, other)
   }
 
   @correct_live(job, job.surplus.with_dependents(@blockers(job, feature)))
@@ -153,33 +186,73 @@ fn Draft.switch_on(edit self, job: Job, feature: Text) {
 
 fn Draft.switch_on_missing(edit self, job: Job) {
   proved require job.is_sound() and job.account.is_consistent() and @is_sound(job)
+  proved require every feature: Text { @now.has(feature) == job.live.has(feature) }
 
   claim @is_sound(job)
   claim if succeeds {
     every feature, _ in job.wanted { @now.has(feature) }
   }
 
+  claim if fails Deadlock(deadlock) { is_deadlock(job.account, job.live, deadlock.features) }
+  claim every group: List<Text> {
+    if is_deadlock(job.account, job.live, group) { fails }
+  }
+
   var waiting = job.wanted.keys().filter(feature => not @now.has(feature)).sorted()
-  prerequisites =
-    Map.of(waiting, feature => (feature, ordering.prerequisites(job.account, feature)))
-  prove every feature, listed in prerequisites {
-    every other: Text {
-      if is_prerequisite(job.account, other, feature) { listed.has(other) }
-    }
+  prerequisites = ordering.prerequisites(job.account, waiting)
+  prove every feature: Text, other: Text {
+    if waits_for(job.account, feature, other) { job.wanted.has(other) }
+  } by {
+    ordering.waits_only_for_bought(job.account, feature, other)
   }
 
   while not waiting.is_empty() {
     invariant @is_sound(job)
-    invariant every feature in waiting { job.wanted.has(feature) and prerequisites.has(feature) }
-    invariant every feature, _ in job.wanted { @now.has(feature) or waiting.has(feature) }
+    invariant every feature in waiting {
+      job.wanted.has(feature) and prerequisites.has(feature) and not job.live.has(feature)
+    }
 
-    ready = waiting.filter(feature => prerequisites[feature].all(other => @now.has(other)))
+    invariant every feature, _ in job.wanted { @now.has(feature) != waiting.has(feature) }
+    invariant every group: List<Text> {
+      if is_deadlock(job.account, job.live, group) {
+        every feature in group { waiting.has(feature) }
+      }
+    }
+
+    ready = waiting.filter(feature => @has_all(prerequisites[feature]))
+    prove every feature in waiting {
+      every other: Text {
+        prerequisites[feature].has(other) == waits_for(job.account, feature, other)
+      }
+    }
+
+    prove every feature in waiting { ready.has(feature) == @has_all(prerequisites[feature]) }
+    prove every feature in waiting { ready.has(feature) == @is_ready(job, feature) }
+    prove if ready.is_empty() { is_deadlock(job.account, job.live, waiting) } by {
+      prove every feature in waiting { not @is_ready(job, feature) }
+      prove every feature: Text, other: Text {
+        if waits_for(job.account, feature, other) and not @now.has(other) { waiting.has(other) }
+      }
+
+      prove every feature in waiting {
+        any other: Text {
+          waits_for(job.account, feature, other) and waiting.has(other)
+        }
+      }
+
+      prove every feature in waiting {
+        any other in waiting { waits_for(job.account, feature, other) }
+      }
+    }
 
     // All that can come on without disturbing anything goes first.
     next = ready.min_by(feature => @blockers(job, feature).size)
       else fail Deadlock { features: waiting }
     prove ready.has(next)
-    prove every other in prerequisites[next] { @now.has(other) }
+    prove every group: List<Text> {
+      if is_deadlock(job.account, job.live, group) { not group.has(next) }
+    }
+
     @switch_on(job, next)
     waiting.retain(feature => feature != next)
   }
@@ -211,6 +284,10 @@ pub fn plan(catalog: Catalog, account: Account, live: Settings, wanted: Settings
 
   claim if succeeds { only_corrects(live, wanted, result) }
   claim if succeeds { is_in_safe_order(catalog, account, live, result) }
+  claim if fails Deadlock(deadlock) { is_deadlock(account, live, deadlock.features) }
+  claim every group: List<Text> {
+    if is_deadlock(account, live, group) { fails }
+  }
 
   unwanted = live.keys().filter(feature => not wanted.has(feature)).sorted()
   job = Job { catalog, account, live, wanted, surplus: Surplus.new(catalog, account, unwanted) }

@@ -58,6 +58,16 @@ test "features that require each other can't be started, but can be completed or
   expect planned(Account { active: [], ended: circle }, "sms data") == "-data -sms"
 }
 
+test "a feature waits for the prerequisites of one that's already on" {
+  chain: List<Purchase> = [add_on("data", requires: "sms"), add_on("sms", requires: "voice_3g")]
+  expect planned(Account { active: chain + buying("classic_voice").active }, "sms")
+    == "+voice_3g +data"
+  expect planned(
+    Account { active: chain + [add_on("voice_3g", requires: "data")] },
+    "sms",
+  ) fails Deadlock { features: ["data", "voice_3g"] }
+}
+
 test "features that rely on each other make way together, in the order of their names" {
   var account = buying("no_data")
   account.ended = [add_on("sms", requires: "data"), add_on("data", requires: "sms")]
