@@ -155,3 +155,32 @@ proof fn is_reached(starts: [Text], found: [Text], at: Int, is_link: fn(Text, Te
     leads_on(start, earlier, found[at], is_link)
   }
 }
+
+pub proof fn same_links(
+  from: Text,
+  to: Text,
+  is_link: fn(Text, Text) -> Bool,
+  is_same: fn(Text, Text) -> Bool,
+) {
+  require every one: Text, next: Text { is_link(one, next) == is_same(one, next) }
+
+  claim leads(from, to, is_link) == leads(from, to, is_same)
+
+  prove every chain: Chain {
+    chain.joins(from, to, is_link) == chain.joins(from, to, is_same)
+  }
+}
+
+pub proof fn leads_through(from: Text, middle: Text, to: Text, is_link: fn(Text, Text) -> Bool) {
+  require fits(from), fits(middle), fits(to)
+
+  claim if leads(from, middle, is_link) and leads(middle, to, is_link) { leads(from, to, is_link) }
+
+  prove every one: Text, next: Text {
+    if leads(from, one, is_link) and is_link(one, next) { leads(from, next, is_link) }
+  } by {
+    leads_on(from, one, next, is_link)
+  }
+
+  stays_inside(middle, to, is_link, found => leads(from, found, is_link))
+}

@@ -32,6 +32,9 @@ pub fn decide(catalog: Catalog, account: Account, live: Settings) -> Decision {
   }
 
   claim if result is :repair(steps) { repair.is_in_safe_order(catalog, account, live, steps) }
+  claim if result is :repair(steps) {
+    repair.removes_dependents_first(catalog, account, live, steps)
+  }
 
   // Nothing that's paid for goes off, even for a moment.
   claim if result is :repair(steps) {

@@ -1,8 +1,8 @@
 // What the catalog says about the order of one line's changes.
-import graph
-import ./account { Account, source }
-import ./catalog { Bundle, Catalog }
+import ./account { Account }
+import ./catalog { Catalog }
 import ./chains { Links, fits, is_linked, leads }
+import ./network { Settings }
 
 // Whether `first` has to be on before `second` comes on.
 pub spec fn is_prerequisite(account: Account, first: Text, second: Text) -> Bool {
@@ -102,10 +102,14 @@ pub fn prerequisites(account: Account, features: [Text]) -> Map<Text, List<Text>
   found
 }
 
+pub spec fn is_stray(account: Account, feature: Text) -> Bool {
+  not account.is_bought(feature)
+    and (every purchase in account.ended { not purchase.bundle.gives(feature) })
+}
+
 // A stray feature could have come from any bundle that grants it, so it has all their exclusions.
 pub spec fn stray_excludes(catalog: Catalog, account: Account, stray: Text, feature: Text) -> Bool {
-  not account.is_bought(stray)
-    and (every purchase in account.ended { not purchase.bundle.gives(stray) })
+  is_stray(account, stray)
     and (any _, bundle in catalog.bundles { bundle.gives(stray) and bundle.excludes.has(feature) })
 }
 
@@ -128,65 +132,42 @@ pub fn clash(account: Account, one: Text, other: Text) -> Bool {
     or account.ended.any(purchase => purchase.bundle.separates(one, other))
 }
 
-// The bundles that a stray feature could have come from. There are none if it isn't stray.
-fn stray_origins(catalog: Catalog, account: Account, feature: Text) -> List<Frozen<Bundle>> {
-  if (source(account.active, feature) else source(account.ended, feature)) is not none { return [] }
-  catalog.bundles.values().filter(bundle => bundle.gives(feature))
+pub spec fn is_surplus(account: Account, live: Settings, feature: Text) -> Bool {
+  live.has(feature) and not account.is_bought(feature)
 }
 
-// The features that a line has on and hasn't bought.
-pub type Surplus {
-  pub readonly removal_order: List<Text>,                // each before those that it relies on
-  pub readonly stray_exclusions: Map<Text, List<Text>>,  // empty for an ended bundle's leftover
-  dependents: Map<Text, Set<Text>>,
+// Whether a bundle that the unbought `feature` may have come from makes `other` its prerequisite.
+pub spec fn was_prerequisite(
+  catalog: Catalog,
+  account: Account,
+  other: Text,
+  feature: Text,
+) -> Bool {
+  (any purchase in account.ended { purchase.bundle.puts_before(other, feature) })
+    or (is_stray(account, feature)
+      and any _, bundle in catalog.bundles { bundle.puts_before(other, feature) })
 }
 
-pub fn Surplus.new(catalog: Catalog, account: Account, features: [Text]) -> Surplus {
-  claim every feature: Text { result.removal_order.has(feature) == features.has(feature) }
-  claim every feature, excluded in result.stray_exclusions {
-    every other: Text {
-      excluded.has(other) == stray_excludes(catalog, account, feature, other)
-    }
-  }
-
-  var dependents = Map.of(features, feature => (feature, Set<Text>()))
-  var stray_exclusions = Map<Text, List<Text>>()
-  for feature in features {
-    invariant every done, excluded in stray_exclusions {
-      every other: Text {
-        excluded.has(other) == stray_excludes(catalog, account, done, other)
-      }
-    }
-
-    origins = stray_origins(catalog, account, feature)
-    stray_exclusions[feature] = origins.flat_map(bundle => bundle.excludes)
-
-    relied_on = origins.flat_map(bundle => bundle.prerequisites(feature))
-      + account.ended.flat_map(purchase => purchase.bundle.prerequisites(feature))
-    for prerequisite in relied_on {
-      if edit dependents.get(prerequisite) is some(relying) { relying.add(feature) }
-    }
-  }
-
-  // Features that rely on each other have no right order, and share a rank.
-  edges = features.flat_map(feature => dependents[feature].map(dependent => (feature, dependent)))
-  var rank = Map<Text, Int>()
-  for at, group in graph.strongly_connected_components(features, edges) {
-    for feature in group { rank[feature] = at }
-  }
-
-  Surplus {
-    removal_order: features.sorted_by(feature => rank[feature]),
-    stray_exclusions,
-    dependents,
-  }
+pub spec fn supports(
+  catalog: Catalog,
+  account: Account,
+  live: Settings,
+  other: Text,
+  feature: Text,
+) -> Bool {
+  is_surplus(account, live, other)
+    and is_surplus(account, live, feature)
+    and was_prerequisite(catalog, account, other, feature)
 }
 
-// These surplus features and the ones that rely on them, in the order for removal.
-pub fn Surplus.with_dependents(self, features: [Text]) -> List<Text> {
-  claim every feature in features { result.has(feature) == @removal_order.has(feature) }
-  claim every feature in result { @removal_order.has(feature) }
-
-  affected = graph.reachable(features, feature => @dependents[feature].keys())
-  @removal_order.filter(feature => affected.has(feature))
+// Whether `feature` is `other`, or needs it by a chain of features that are on and aren't bought.
+pub spec fn relies_on(
+  catalog: Catalog,
+  account: Account,
+  live: Settings,
+  feature: Text,
+  other: Text,
+) -> Bool {
+  opaque
+  leads(other, feature, (first, second) => supports(catalog, account, live, first, second))
 }

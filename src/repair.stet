@@ -1,9 +1,12 @@
 // Orders the steps that take one line from its live settings to what it has bought.
+part proofs/repair
+
 import ./account { Account }
 import ./catalog { Catalog }
 import ./network { Setting, Settings }
-import ./ordering { Surplus, clash, is_prerequisite, must_make_way, stray_excludes, waits_for }
+import ./ordering { clash, is_prerequisite, must_make_way, relies_on, stray_excludes, waits_for }
 import ./steps { Change, Step, setting_after }
+import ./surplus { Surplus }
 
 // None of these missing features can come on first.
 pub data Deadlock { features: List<Text> }
@@ -51,6 +54,35 @@ pub spec fn is_in_safe_order(
   }
 }
 
+// Nothing goes off while a feature that relies on it is on, unless they rely on each other.
+pub spec fn may_switch_off(
+  catalog: Catalog,
+  account: Account,
+  live: Settings,
+  earlier: [Step],
+  feature: Text,
+) -> Bool {
+  every other: Text {
+    if relies_on(catalog, account, live, other, feature)
+        and not relies_on(catalog, account, live, feature, other) {
+      setting_after(live, earlier, other) is none
+    }
+  }
+}
+
+pub spec fn removes_dependents_first(
+  catalog: Catalog,
+  account: Account,
+  live: Settings,
+  steps: [Step],
+) -> Bool {
+  every at, step in steps {
+    if step.change is :switch_off(_) {
+      may_switch_off(catalog, account, live, steps[..at], step.feature)
+    }
+  }
+}
+
 // Each step finds its feature as it expects, and takes it from a wrong setting to the right one.
 pub spec fn only_corrects(live: Settings, wanted: Settings, steps: [Step]) -> Bool {
   every at, step in steps {
@@ -74,6 +106,9 @@ spec fn Job.is_sound(self) -> Bool {
     @wanted.has(feature) == @account.is_bought(feature)
       and @surplus.removal_order.has(feature) == (@live.has(feature) and not @wanted.has(feature))
   })
+    and (every feature: Text, other: Text {
+      @surplus.relies_on(feature, other) == relies_on(@catalog, @account, @live, feature, other)
+    })
     and (every feature, excluded in @surplus.stray_exclusions {
       every other: Text {
         excluded.has(other) == stray_excludes(@catalog, @account, feature, other)
@@ -93,6 +128,7 @@ spec fn Draft.is_sound(self, job: Job) -> Bool {
     })
     and only_corrects(job.live, job.wanted, @steps)
     and is_in_safe_order(job.catalog, job.account, job.live, @steps)
+    and removes_dependents_first(job.catalog, job.account, job.live, @steps)
 }
 
 // Adds the step that puts this feature right, unless it's right already.
@@ -100,6 +136,10 @@ fn Draft.correct(edit self, job: Job, feature: Text) {
   proved require @is_sound(job)
   proved require if job.wanted.has(feature) and not @now.has(feature) {
     may_switch_on(job.catalog, job.account, job.live, @steps, feature)
+  }
+
+  proved require if not job.wanted.has(feature) {
+    may_switch_off(job.catalog, job.account, job.live, @steps, feature)
   }
 
   claim @is_sound(job)
@@ -115,10 +155,10 @@ fn Draft.correct(edit self, job: Job, feature: Text) {
   @steps.push(Step { feature, change })
 }
 
-// Adjusts or switches off features that were on at the start.
-fn Draft.correct_live(edit self, job: Job, features: [Text]) {
+// Adjusts features that stay on.
+fn Draft.adjust(edit self, job: Job, features: [Text]) {
   proved require @is_sound(job)
-  require features.all(feature => job.live.has(feature))
+  proved require every feature in features { job.live.has(feature) and job.wanted.has(feature) }
 
   claim @is_sound(job)
   claim every feature in features { @now.get(feature) == job.wanted.get(feature) }
@@ -127,6 +167,34 @@ fn Draft.correct_live(edit self, job: Job, features: [Text]) {
   }
 
   for feature in features { @correct(job, feature) }
+}
+
+// Switches off those of these surplus features that are still on.
+fn Draft.switch_off(edit self, job: Job, features: [Text]) {
+  proved require job.is_sound() and @is_sound(job) and job.surplus.is_removal_order(features)
+  proved require every feature in features { not job.wanted.has(feature) }
+
+  claim @is_sound(job)
+  claim every feature in features { not @now.has(feature) }
+  claim every other: Text {
+    features.has(other) or @now.get(other) == (old @now).get(other)
+  }
+
+  for at, feature in features {
+    invariant @is_sound(job)
+    invariant every done in features[..at] { not @now.has(done) }
+    invariant every other: Text {
+      features.has(other) or @now.get(other) == (old @now).get(other)
+    }
+
+    prove every other: Text {
+      if job.surplus.relies_on(other, feature) and not job.surplus.relies_on(feature, other) {
+        features[..at].has(other)
+      }
+    }
+
+    @correct(job, feature)
+  }
 }
 
 // The features that have to go off before this one comes on.
@@ -180,7 +248,7 @@ fn Draft.switch_on(edit self, job: Job, feature: Text) {
     ordering.waits_only_for_bought(job.account, feature, other)
   }
 
-  @correct_live(job, job.surplus.with_dependents(@blockers(job, feature)))
+  @switch_off(job, job.surplus.with_dependents(@blockers(job, feature)))
   @correct(job, feature)
 }
 
@@ -194,9 +262,6 @@ fn Draft.switch_on_missing(edit self, job: Job) {
   }
 
   claim if fails Deadlock(deadlock) { is_deadlock(job.account, job.live, deadlock.features) }
-  claim every group: List<Text> {
-    if is_deadlock(job.account, job.live, group) { fails }
-  }
 
   var waiting = job.wanted.keys().filter(feature => not @now.has(feature)).sorted()
   prerequisites = ordering.prerequisites(job.account, waiting)
@@ -213,11 +278,6 @@ fn Draft.switch_on_missing(edit self, job: Job) {
     }
 
     invariant every feature, _ in job.wanted { @now.has(feature) != waiting.has(feature) }
-    invariant every group: List<Text> {
-      if is_deadlock(job.account, job.live, group) {
-        every feature in group { waiting.has(feature) }
-      }
-    }
 
     ready = waiting.filter(feature => @has_all(prerequisites[feature]))
     prove every feature in waiting {
@@ -249,10 +309,6 @@ fn Draft.switch_on_missing(edit self, job: Job) {
     next = ready.min_by(feature => @blockers(job, feature).size)
       else fail Deadlock { features: waiting }
     prove ready.has(next)
-    prove every group: List<Text> {
-      if is_deadlock(job.account, job.live, group) { not group.has(next) }
-    }
-
     @switch_on(job, next)
     waiting.retain(feature => feature != next)
   }
@@ -284,17 +340,24 @@ pub fn plan(catalog: Catalog, account: Account, live: Settings, wanted: Settings
 
   claim if succeeds { only_corrects(live, wanted, result) }
   claim if succeeds { is_in_safe_order(catalog, account, live, result) }
+  claim if succeeds { removes_dependents_first(catalog, account, live, result) }
   claim if fails Deadlock(deadlock) { is_deadlock(account, live, deadlock.features) }
   claim every group: List<Text> {
     if is_deadlock(account, live, group) { fails }
   }
 
-  unwanted = live.keys().filter(feature => not wanted.has(feature)).sorted()
-  job = Job { catalog, account, live, wanted, surplus: Surplus.new(catalog, account, unwanted) }
+  job = Job { catalog, account, live, wanted, surplus: Surplus.new(catalog, account, live) }
 
   var draft = Draft { now: live }
   draft.switch_on_missing(job)
-  draft.correct_live(job, kept_features(live, wanted))
-  draft.correct_live(job, job.surplus.removal_order)
+  draft.adjust(job, kept_features(live, wanted))
+  draft.switch_off(job, job.surplus.removal_order)
+  prove every group: List<Text> { not is_deadlock(account, live, group) } by {
+    if is_deadlock(account, live, group) {
+      deadlock_stays_off(catalog, account, live, wanted, draft.steps, group)
+      prove setting_after(live, draft.steps, group[0]) is none
+    }
+  }
+
   draft.steps
 }

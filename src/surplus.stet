@@ -1,0 +1,305 @@
+// The features that a line has on and hasn't bought, and the order in which they can go off.
+part proofs/surplus
+
+import graph
+import ./account { Account, source }
+import ./catalog { Bundle, Catalog }
+import ./chains { Links, fits, is_linked, leads }
+import ./network { Settings }
+import ./ordering { is_stray, is_surplus, relies_on, stray_excludes, supports, was_prerequisite }
+
+pub type Surplus {
+  pub readonly removal_order: List<Text>,                // each before those that it relies on
+  pub readonly stray_exclusions: Map<Text, List<Text>>,  // empty for an ended bundle's leftover
+  dependents: Links,
+}
+  claim @is_removal_order(@removal_order)
+
+spec fn is_dependent(dependents: Links, feature: Text, other: Text) -> Bool {
+  opaque
+  leads(other, feature, (first, second) => is_linked(dependents, first, second))
+}
+
+pub spec fn Surplus.relies_on(self, feature: Text, other: Text) -> Bool {
+  is_dependent(@dependents, feature, other)
+}
+
+// Whether the list has all that relies on its features, and has that first unless it's mutual.
+pub spec fn Surplus.is_removal_order(self, features: [Text]) -> Bool {
+  (every feature in features {
+    every other: Text {
+      if @relies_on(other, feature) { features.has(other) }
+    }
+  })
+    and (every late in 0..features.size {
+      every early in 0..late {
+        if @relies_on(features[late], features[early]) {
+          @relies_on(features[early], features[late])
+        }
+      }
+    })
+}
+
+// The bundles that a stray feature could have come from. There are none if it isn't stray.
+fn stray_origins(catalog: Catalog, account: Account, feature: Text) -> List<Frozen<Bundle>> {
+  if (source(account.active, feature) else source(account.ended, feature)) is not none { return [] }
+  catalog.bundles.values().filter(bundle => bundle.gives(feature))
+}
+
+// What an unbought feature excludes for being stray, and what it needs.
+data Ties { excludes: List<Text>, needs: List<Text> }
+
+fn ties_of(catalog: Catalog, account: Account, feature: Text) -> Ties {
+  claim every other: Text {
+    result.excludes.has(other) == stray_excludes(catalog, account, feature, other)
+  }
+
+  claim every other: Text {
+    result.needs.has(other) == was_prerequisite(catalog, account, other, feature)
+  }
+
+  origins = stray_origins(catalog, account, feature)
+  as_stray = origins.flat_map(bundle => bundle.prerequisites(feature))
+  as_leftover = account.ended.flat_map(purchase => purchase.bundle.prerequisites(feature))
+  prove every other: Text {
+    as_leftover.has(other)
+      == any purchase in account.ended { purchase.bundle.puts_before(other, feature) }
+  }
+
+  prove every other: Text {
+    as_stray.has(other) == any bundle in origins { bundle.puts_before(other, feature) }
+  }
+
+  prove every other: Text {
+    as_stray.has(other)
+      == (is_stray(account, feature)
+        and any _, bundle in catalog.bundles { bundle.puts_before(other, feature) })
+  }
+
+  Ties { excludes: origins.flat_map(bundle => bundle.excludes), needs: as_stray + as_leftover }
+}
+
+// Lists the feature as a dependent of each of its needs that has an entry.
+fn add_dependent(edit dependents: Links, feature: Text, needs: [Text]) {
+  claim every other: Text { dependents.has(other) == (old dependents).has(other) }
+  claim every from: Text, to: Text {
+    is_linked(dependents, from, to)
+      == (is_linked(old dependents, from, to)
+        or (to == feature and needs.has(from) and dependents.has(from)))
+  }
+
+  for at, need in needs {
+    invariant every other: Text { dependents.has(other) == (old dependents).has(other) }
+    invariant every from: Text, to: Text {
+      is_linked(dependents, from, to)
+        == (is_linked(old dependents, from, to)
+          or (to == feature and needs[..at].has(from) and dependents.has(from)))
+    }
+
+    if edit dependents.get(need) is some(relying) { relying.push(feature) }
+  }
+}
+
+spec fn rank_of(ranks: Map<Text, Int>, feature: Text) -> Int { ranks.get(feature) else 0 }
+
+// Each dependent ranks lower than what it relies on, or the same if they rely on each other.
+spec fn is_ranked(
+  dependents: Links,
+  ranks: Map<Text, Int>,
+  feature: Text,
+  dependent: Text,
+) -> Bool {
+  rank_of(ranks, dependent) < rank_of(ranks, feature)
+    or (rank_of(ranks, dependent) == rank_of(ranks, feature)
+      and is_dependent(dependents, feature, dependent))
+}
+
+// These features and all that rely on them.
+fn affected_by(dependents: Links, features: [Text]) -> List<Text> {
+  claim every other: Text {
+    result.has(other) == any feature in features { is_dependent(dependents, other, feature) }
+  }
+
+  found = chains.follow(dependents, features)
+  proof chains.search_is_exact(
+    features,
+    found,
+    (first, second) => is_linked(dependents, first, second),
+  )
+  found
+}
+
+// Features that rely on each other have no right order, and share a rank.
+fn rank(features: [Text], dependents: Links) -> Map<Text, Int> {
+  claim every feature: Text, dependent: Text {
+    if is_linked(dependents, feature, dependent) {
+      is_ranked(dependents, result, feature, dependent)
+    }
+  }
+
+  edges = features.flat_map(feature => dependents[feature].map(dependent => (feature, dependent)))
+  var ranks = Map<Text, Int>(), in_circle = Map<Text, List<Text>>()
+  for at, group in graph.strongly_connected_components(features, edges) {
+    invariant every feature, affected in in_circle {
+      every other in affected { is_dependent(dependents, other, feature) }
+    }
+
+    for feature in group {
+      invariant every done, affected in in_circle {
+        every other in affected { is_dependent(dependents, other, done) }
+      }
+
+      ranks[feature] = at
+      if group.size > 1 { in_circle[feature] = affected_by(dependents, [feature]) }
+    }
+  }
+
+  // The library's order isn't proved, so it's checked here.
+  for feature, relying in dependents {
+    invariant every done, listed in dependents {
+      _rest.has(done) or every dependent in listed { is_ranked(dependents, ranks, done, dependent) }
+    }
+
+    for at, dependent in relying {
+      invariant every done in relying[..at] { is_ranked(dependents, ranks, feature, done) }
+
+      if ranks[dependent] < ranks[feature] { continue }
+      if ranks[dependent] > ranks[feature] or not in_circle[dependent].has(feature) {
+        panic("a feature is ranked after one that it relies on")
+      }
+    }
+  }
+
+  ranks
+}
+
+fn removal_order(features: [Text], dependents: Links) -> List<Text> {
+  claim every feature: Text { result.has(feature) == features.has(feature) }
+  claim every late in 0..result.size {
+    every early in 0..late {
+      if is_dependent(dependents, result[late], result[early]) {
+        is_dependent(dependents, result[early], result[late])
+      }
+    }
+  }
+
+  ranks = rank(features, dependents)
+  prove every feature: Text, dependent: Text {
+    if is_dependent(dependents, dependent, feature) {
+      is_ranked(dependents, ranks, feature, dependent)
+    }
+  } by {
+    chains_are_ranked(dependents, ranks, feature, dependent)
+  }
+
+  features.sorted_by(feature => ranks[feature])
+}
+
+pub fn Surplus.new(catalog: Catalog, account: Account, live: Settings) -> Surplus {
+  claim every feature: Text {
+    result.removal_order.has(feature) == is_surplus(account, live, feature)
+  }
+
+  claim every feature: Text, other: Text {
+    result.relies_on(feature, other) == relies_on(catalog, account, live, feature, other)
+  }
+
+  claim every feature, excluded in result.stray_exclusions {
+    every other: Text {
+      excluded.has(other) == stray_excludes(catalog, account, feature, other)
+    }
+  }
+
+  features = live.keys().filter(feature => source(account.active, feature) is none).sorted()
+  prove every feature: Text { features.has(feature) == is_surplus(account, live, feature) }
+  var dependents = Map.of(features, feature => (feature, List<Text>()))
+  var stray_exclusions = Map<Text, List<Text>>()
+  for at, feature in features {
+    invariant every other: Text { dependents.has(other) == features.has(other) }
+    invariant every from: Text, to: Text {
+      is_linked(dependents, from, to)
+        == (features.has(from)
+          and features[..at].has(to)
+          and was_prerequisite(catalog, account, from, to))
+    }
+
+    invariant every done, excluded in stray_exclusions {
+      every other: Text {
+        excluded.has(other) == stray_excludes(catalog, account, done, other)
+      }
+    }
+
+    ties = ties_of(catalog, account, feature)
+    add_dependent(edit dependents, feature, ties.needs)
+    stray_exclusions[feature] = ties.excludes
+  }
+
+  prove every from: Text, to: Text {
+    is_linked(dependents, from, to) == supports(catalog, account, live, from, to)
+  }
+
+  prove every feature: Text, other: Text {
+    is_dependent(dependents, feature, other) == relies_on(catalog, account, live, feature, other)
+  } by {
+    chains.same_links(
+      other,
+      feature,
+      (first, second) => is_linked(dependents, first, second),
+      (first, second) => supports(catalog, account, live, first, second),
+    )
+  }
+
+  prove every feature: Text, other: Text {
+    if features.has(other) and is_dependent(dependents, feature, other) { features.has(feature) }
+  } by {
+    chains.stays_inside(
+      other,
+      feature,
+      (first, second) => is_linked(dependents, first, second),
+      found => features.has(found),
+    )
+  }
+
+  Surplus { removal_order: removal_order(features, dependents), stray_exclusions, dependents }
+}
+
+// These surplus features and the ones that rely on them, in the order for removal.
+pub fn Surplus.with_dependents(self, features: [Text]) -> List<Text> {
+  claim every feature in features { result.has(feature) == @removal_order.has(feature) }
+  claim every other in result {
+    @removal_order.has(other) and any feature in features { @relies_on(other, feature) }
+  }
+
+  claim @is_removal_order(result)
+
+  prove @is_removal_order(@removal_order)
+  affected = Set.of(affected_by(@dependents, features))
+  prove every feature in features { is_dependent(@dependents, feature, feature) } by {
+    chains.leads_to_itself(feature, (first, second) => is_linked(@dependents, first, second))
+  }
+
+  prove every low: Text, middle: Text, high: Text {
+    if is_dependent(@dependents, middle, low) and is_dependent(@dependents, high, middle) {
+      is_dependent(@dependents, high, low)
+    }
+  } by {
+    chains.leads_through(
+      low,
+      middle,
+      high,
+      (first, second) => is_linked(@dependents, first, second),
+    )
+  }
+
+  prove every feature: Text, other: Text {
+    if affected.has(feature) and @relies_on(other, feature) { affected.has(other) }
+  }
+
+  prove every feature in @removal_order {
+    every other: Text {
+      if @relies_on(other, feature) { @removal_order.has(other) }
+    }
+  }
+
+  @removal_order.filter(feature => affected.has(feature))
+}
