@@ -66,6 +66,9 @@ pub spec fn Bundle.puts_before(self, first: Text, second: Text) -> Bool {
 pub fn Bundle.separates(self, one: Str, other: Str) -> Bool {
   claim if @gives(one) and @excludes.has(other) { result }
   claim if @gives(other) and @excludes.has(one) { result }
+  claim if result {
+    (@gives(one) and @excludes.has(other)) or (@gives(other) and @excludes.has(one))
+  }
 
   (@excludes.has(one) and @gives(other)) or (@excludes.has(other) and @gives(one))
 }

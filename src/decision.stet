@@ -36,6 +36,9 @@ pub fn decide(catalog: Catalog, account: Account, live: Settings) -> Decision {
     repair.removes_dependents_first(catalog, account, live, steps)
   }
 
+  // An old service stays up until all that's bought is in place, unless an exclusion forces it off.
+  claim if result is :repair(steps) { repair.keeps_service_up(catalog, account, live, steps) }
+
   // Nothing that's paid for goes off, even for a moment.
   claim if result is :repair(steps) {
     every step in steps {

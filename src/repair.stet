@@ -83,6 +83,90 @@ pub spec fn removes_dependents_first(
   }
 }
 
+// Whether `feature` is in the way of `new` after the `earlier` steps, or relies on one that is.
+pub spec fn is_forced_off(
+  catalog: Catalog,
+  account: Account,
+  live: Settings,
+  earlier: [Step],
+  feature: Text,
+  new: Text,
+) -> Bool {
+  any blocker: Text {
+    setting_after(live, earlier, blocker) is not none
+      and must_make_way(catalog, account, blocker, new)
+      and relies_on(catalog, account, live, feature, blocker)
+  }
+}
+
+pub spec fn can_start_nothing(
+  catalog: Catalog,
+  account: Account,
+  live: Settings,
+  earlier: [Step],
+) -> Bool {
+  opaque
+  every feature: Text {
+    if account.is_bought(feature) and setting_after(live, earlier, feature) is none {
+      not may_switch_on(catalog, account, live, earlier, feature)
+    }
+  }
+}
+
+// Whether steps[start..end] only clear the way for the feature that steps[end] switches on, at a
+// point when no missing feature could come on without that.
+pub spec fn clears_way(
+  catalog: Catalog,
+  account: Account,
+  live: Settings,
+  steps: [Step],
+  start: Int,
+  end: Int,
+) -> Bool {
+  opaque
+  0 <= start < end < steps.size
+    and steps[end].change is :switch_on(_)
+    and can_start_nothing(catalog, account, live, steps[..start])
+    and every at in start..end {
+      steps[at].change is :switch_off(_)
+        and is_forced_off(
+          catalog,
+          account,
+          live,
+          steps[..start],
+          steps[at].feature,
+          steps[end].feature,
+        )
+    }
+}
+
+pub spec fn is_in_clearing(
+  catalog: Catalog,
+  account: Account,
+  live: Settings,
+  steps: [Step],
+  at: Int,
+) -> Bool {
+  any start: Int, end: Int {
+    start <= at < end and clears_way(catalog, account, live, steps, start, end)
+  }
+}
+
+// A feature goes off when only removals are left, or else just before one that forces it off.
+pub spec fn keeps_service_up(
+  catalog: Catalog,
+  account: Account,
+  live: Settings,
+  steps: [Step],
+) -> Bool {
+  every at, step in steps {
+    if step.change is :switch_off(_) {
+      (every later in at..steps.size { steps[later].change is :switch_off(_) })
+        or is_in_clearing(catalog, account, live, steps, at)
+    }
+  }
+}
+
 // Each step finds its feature as it expects, and takes it from a wrong setting to the right one.
 pub spec fn only_corrects(live: Settings, wanted: Settings, steps: [Step]) -> Bool {
   every at, step in steps {
@@ -144,6 +228,13 @@ fn Draft.correct(edit self, job: Job, feature: Text) {
 
   claim @is_sound(job)
   claim @now.get(feature) == job.wanted.get(feature)
+  claim (old @steps).is_prefix_of(@steps)
+  claim if (old @now).get(feature) == job.wanted.get(feature) {
+    @steps.size == (old @steps).size
+  } else {
+    @steps.size == (old @steps).size + 1 and @steps[@steps.size - 1].feature == feature
+  }
+
   claim every other: Text { other == feature or @now.get(other) == (old @now).get(other) }
 
   change = Change.between(@now.get(feature), job.wanted.get(feature)) else return
@@ -155,18 +246,28 @@ fn Draft.correct(edit self, job: Job, feature: Text) {
   @steps.push(Step { feature, change })
 }
 
+spec fn adds_steps_for(before: [Step], after: [Step], features: [Text]) -> Bool {
+  before.is_prefix_of(after)
+    and every at in before.size..after.size { features.has(after[at].feature) }
+}
+
 // Adjusts features that stay on.
 fn Draft.adjust(edit self, job: Job, features: [Text]) {
   proved require @is_sound(job)
   proved require every feature in features { job.live.has(feature) and job.wanted.has(feature) }
 
   claim @is_sound(job)
+  claim adds_steps_for(old @steps, @steps, features)
   claim every feature in features { @now.get(feature) == job.wanted.get(feature) }
   claim every other: Text {
     features.has(other) or @now.get(other) == (old @now).get(other)
   }
 
-  for feature in features { @correct(job, feature) }
+  for feature in features {
+    invariant adds_steps_for(old @steps, @steps, features)
+
+    @correct(job, feature)
+  }
 }
 
 // Switches off those of these surplus features that are still on.
@@ -175,6 +276,7 @@ fn Draft.switch_off(edit self, job: Job, features: [Text]) {
   proved require every feature in features { not job.wanted.has(feature) }
 
   claim @is_sound(job)
+  claim adds_steps_for(old @steps, @steps, features)
   claim every feature in features { not @now.has(feature) }
   claim every other: Text {
     features.has(other) or @now.get(other) == (old @now).get(other)
@@ -182,6 +284,7 @@ fn Draft.switch_off(edit self, job: Job, features: [Text]) {
 
   for at, feature in features {
     invariant @is_sound(job)
+    invariant adds_steps_for(old @steps, @steps, features)
     invariant every done in features[..at] { not @now.has(done) }
     invariant every other: Text {
       features.has(other) or @now.get(other) == (old @now).get(other)
@@ -212,6 +315,22 @@ fn Draft.blockers(self, job: Job, feature: Text) -> List<Text> {
   })
 }
 
+// Whether each step switches a feature on, or clears the way for one.
+spec fn only_starts_features(job: Job, steps: [Step]) -> Bool {
+  opaque
+  every at, step in steps {
+    step.change is :switch_on(_)
+      or (step.change is :switch_off(_)
+        and is_in_clearing(job.catalog, job.account, job.live, steps, at))
+  }
+}
+
+spec fn Draft.is_blocked(self, job: Job, feature: Text) -> Bool {
+  any other: Text {
+    @now.has(other) and must_make_way(job.catalog, job.account, other, feature)
+  }
+}
+
 spec fn Draft.is_ready(self, job: Job, feature: Text) -> Bool {
   every other: Text {
     if waits_for(job.account, feature, other) { @now.has(other) }
@@ -230,8 +349,13 @@ fn Draft.has_all(self, features: [Text]) -> Bool {
 fn Draft.switch_on(edit self, job: Job, feature: Text) {
   proved require job.is_sound() and @is_sound(job) and job.wanted.has(feature)
   proved require job.account.is_consistent() and @is_ready(job, feature)
+  proved require not @now.has(feature) and only_starts_features(job, @steps)
+  proved require if @is_blocked(job, feature) {
+    can_start_nothing(job.catalog, job.account, job.live, @steps)
+  }
 
   claim @is_sound(job) and @now.has(feature)
+  claim only_starts_features(job, @steps)
   claim every other, _ in job.wanted {
     other == feature or @now.has(other) == (old @now).has(other)
   }
@@ -248,15 +372,39 @@ fn Draft.switch_on(edit self, job: Job, feature: Text) {
     ordering.waits_only_for_bought(job.account, feature, other)
   }
 
-  @switch_off(job, job.surplus.with_dependents(@blockers(job, feature)))
+  removals = job.surplus.with_dependents(@blockers(job, feature))
+  spec earlier = @steps
+  prove every other in removals {
+    is_forced_off(job.catalog, job.account, job.live, earlier, other, feature)
+  }
+
+  prove removals.is_empty() or @is_blocked(job, feature)
+  @switch_off(job, removals)
   @correct(job, feature)
+  proof starts_one_more(job, earlier, @steps, removals, feature)
+}
+
+// All that can come on without disturbing anything goes first.
+fn Draft.least_disturbing(self, job: Job, ready: [Text]) -> Text? {
+  proved require job.is_sound()
+
+  claim (result is none) == ready.is_empty()
+  claim if result is some(next) { ready.has(next) }
+  claim if result is some(next) and @is_blocked(job, next) {
+    every feature in ready { @is_blocked(job, feature) }
+  }
+
+  counts = ready.map(feature => @blockers(job, feature).size)
+  prove every at, feature in ready { (counts[at] > 0) == @is_blocked(job, feature) }
+  ready[try counts.find_min_by(count => count)]
 }
 
 fn Draft.switch_on_missing(edit self, job: Job) {
   proved require job.is_sound() and job.account.is_consistent() and @is_sound(job)
   proved require every feature: Text { @now.has(feature) == job.live.has(feature) }
+  proved require @steps.is_empty()
 
-  claim @is_sound(job)
+  claim @is_sound(job) and only_starts_features(job, @steps)
   claim if succeeds {
     every feature, _ in job.wanted { @now.has(feature) }
   }
@@ -272,7 +420,7 @@ fn Draft.switch_on_missing(edit self, job: Job) {
   }
 
   while not waiting.is_empty() {
-    invariant @is_sound(job)
+    invariant @is_sound(job) and only_starts_features(job, @steps)
     invariant every feature in waiting {
       job.wanted.has(feature) and prerequisites.has(feature) and not job.live.has(feature)
     }
@@ -305,10 +453,14 @@ fn Draft.switch_on_missing(edit self, job: Job) {
       }
     }
 
-    // All that can come on without disturbing anything goes first.
-    next = ready.min_by(feature => @blockers(job, feature).size)
-      else fail Deadlock { features: waiting }
-    prove ready.has(next)
+    next = @least_disturbing(job, ready) else fail Deadlock { features: waiting }
+    prove if @is_blocked(job, next) {
+      can_start_nothing(job.catalog, job.account, job.live, @steps)
+    } by {
+      prove every feature in waiting { not @is_ready(job, feature) or @is_blocked(job, feature) }
+      all_are_held_up(job, self)
+    }
+
     @switch_on(job, next)
     waiting.retain(feature => feature != next)
   }
@@ -341,6 +493,7 @@ pub fn plan(catalog: Catalog, account: Account, live: Settings, wanted: Settings
   claim if succeeds { only_corrects(live, wanted, result) }
   claim if succeeds { is_in_safe_order(catalog, account, live, result) }
   claim if succeeds { removes_dependents_first(catalog, account, live, result) }
+  claim if succeeds { keeps_service_up(catalog, account, live, result) }
   claim if fails Deadlock(deadlock) { is_deadlock(account, live, deadlock.features) }
   claim every group: List<Text> {
     if is_deadlock(account, live, group) { fails }
@@ -350,8 +503,12 @@ pub fn plan(catalog: Catalog, account: Account, live: Settings, wanted: Settings
 
   var draft = Draft { now: live }
   draft.switch_on_missing(job)
-  draft.adjust(job, kept_features(live, wanted))
+  spec started = draft.steps
+  kept = kept_features(live, wanted)
+  draft.adjust(job, kept)
+  spec adjusted = draft.steps
   draft.switch_off(job, job.surplus.removal_order)
+  proof phases_keep_service_up(job, started, adjusted, draft.steps, kept)
   prove every group: List<Text> { not is_deadlock(account, live, group) } by {
     if is_deadlock(account, live, group) {
       deadlock_stays_off(catalog, account, live, wanted, draft.steps, group)

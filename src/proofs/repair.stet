@@ -25,3 +25,95 @@ proof fn deadlock_stays_off(
     }
   }
 }
+
+// Later steps don't change what the earlier ones did.
+proof fn clearing_lasts(job: Job, earlier: [Step], steps: [Step], at: Int) {
+  require earlier.is_prefix_of(steps)
+
+  claim if is_in_clearing(job.catalog, job.account, job.live, earlier, at) {
+    is_in_clearing(job.catalog, job.account, job.live, steps, at)
+  }
+
+  prove every start: Int, end: Int {
+    if clears_way(job.catalog, job.account, job.live, earlier, start, end) {
+      clears_way(job.catalog, job.account, job.live, steps, start, end)
+    }
+  } by {
+    prove identical(earlier[..start], steps[..start])
+  }
+}
+
+proof fn starts_one_more(
+  job: Job,
+  earlier: [Step],
+  steps: [Step],
+  removals: [Text],
+  feature: Text,
+) {
+  require only_starts_features(job, earlier), only_corrects(job.live, job.wanted, steps)
+  require earlier.size < steps.size <= Size.max_items(), earlier.is_prefix_of(steps)
+  require steps[steps.size - 1].feature == feature, steps[steps.size - 1].change is :switch_on(_)
+  require every at in earlier.size..steps.size - 1 { removals.has(steps[at].feature) }
+  require every other in removals {
+    not job.wanted.has(other)
+      and is_forced_off(job.catalog, job.account, job.live, earlier, other, feature)
+  }
+
+  require removals.is_empty() or can_start_nothing(job.catalog, job.account, job.live, earlier)
+
+  claim only_starts_features(job, steps)
+
+  prove every at in 0..earlier.size {
+    if is_in_clearing(job.catalog, job.account, job.live, earlier, at) {
+      is_in_clearing(job.catalog, job.account, job.live, steps, at)
+    }
+  } by {
+    clearing_lasts(job, earlier, steps, at)
+  }
+
+  prove identical(steps[..earlier.size], earlier)
+  prove every at in earlier.size..steps.size - 1 { steps[at].change is :switch_off(_) }
+  prove if earlier.size < steps.size - 1 {
+    clears_way(job.catalog, job.account, job.live, steps, earlier.size, steps.size - 1)
+  }
+
+  prove every at in earlier.size..steps.size - 1 {
+    is_in_clearing(job.catalog, job.account, job.live, steps, at)
+  }
+}
+
+proof fn all_are_held_up(job: Job, draft: Draft) {
+  require job.is_sound(), draft.is_sound(job)
+  require every feature, _ in job.wanted {
+    draft.now.has(feature) or not draft.is_ready(job, feature) or draft.is_blocked(job, feature)
+  }
+
+  claim can_start_nothing(job.catalog, job.account, job.live, draft.steps)
+}
+
+proof fn phases_keep_service_up(
+  job: Job,
+  started: [Step],
+  adjusted: [Step],
+  steps: [Step],
+  kept: [Text],
+) {
+  require only_starts_features(job, started), only_corrects(job.live, job.wanted, steps)
+  require adds_steps_for(started, adjusted, kept),
+    adds_steps_for(adjusted, steps, job.surplus.removal_order)
+  require every feature in kept { job.wanted.has(feature) }
+  require every feature in job.surplus.removal_order { not job.wanted.has(feature) }
+
+  claim keeps_service_up(job.catalog, job.account, job.live, steps)
+
+  prove every at in 0..started.size {
+    if steps[at].change is :switch_off(_) {
+      is_in_clearing(job.catalog, job.account, job.live, steps, at)
+    }
+  } by {
+    clearing_lasts(job, started, steps, at)
+  }
+
+  prove every at in started.size..adjusted.size { steps[at].change is not :switch_off(_) }
+  prove every at in adjusted.size..steps.size { steps[at].change is :switch_off(_) }
+}
