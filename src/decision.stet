@@ -39,6 +39,9 @@ pub fn decide(catalog: Catalog, account: Account, live: Settings) -> Decision {
   // An old service stays up until all that's bought is in place, unless an exclusion forces it off.
   claim if result is :repair(steps) { repair.keeps_service_up(catalog, account, live, steps) }
 
+  // One allowance is raised before another is cut.
+  claim if result is :repair(steps) { repair.adjusts_in_order(steps) }
+
   // Nothing that's paid for goes off, even for a moment.
   claim if result is :repair(steps) {
     every step in steps {

@@ -167,6 +167,29 @@ pub spec fn keeps_service_up(
   }
 }
 
+// An allowance that's on with no amount has no limit, so any amount is less.
+pub spec fn lowers_amount(change: Change) -> Bool {
+  change is :adjust(from, to)
+    and to.amount is some(new)
+    and (from.amount is none or (from.amount is some(had) and new < had))
+}
+
+// No feature comes on after an adjustment, and the cuts are the last of the adjustments.
+pub spec fn adjusts_in_order(steps: [Step]) -> Bool {
+  every late in 0..steps.size {
+    every early in 0..late {
+      if steps[early].change is :adjust(_, _) {
+        match steps[late].change {
+          :switch_on(_) => false
+          :adjust(_, _) =>
+            lowers_amount(steps[late].change) or not lowers_amount(steps[early].change)
+          :switch_off(_) => true
+        }
+      }
+    }
+  }
+}
+
 // Each step finds its feature as it expects, and takes it from a wrong setting to the right one.
 pub spec fn only_corrects(live: Settings, wanted: Settings, steps: [Step]) -> Bool {
   every at, step in steps {
@@ -470,14 +493,25 @@ fn is_cut(from: Setting, to: Setting) -> Bool {
   to.amount is some(less) and not (from.amount is some(amount) and amount <= less)
 }
 
-// The features that stay on, with those whose allowances are cut at the end.
-fn kept_features(live: Settings, wanted: Settings) -> List<Text> {
-  claim every feature: Text {
-    result.has(feature) == (live.has(feature) and wanted.has(feature))
-  }
+// The features that stay on, split by whether their allowances are cut.
+data Kept { uncut: List<Text>, cut: List<Text> }
+
+spec fn Kept.is_sound(self, live: Settings, wanted: Settings) -> Bool {
+  (every feature: Text {
+    (@uncut.has(feature) or @cut.has(feature)) == (live.has(feature) and wanted.has(feature))
+  })
+    and (every feature in @uncut { not is_cut(live[feature], wanted[feature]) })
+    and (every feature in @cut { is_cut(live[feature], wanted[feature]) })
+}
+
+fn kept_features(live: Settings, wanted: Settings) -> Kept {
+  claim result.is_sound(live, wanted)
 
   kept = wanted.keys().filter(feature => live.has(feature))
-  kept.sorted_by(feature => is_cut(live[feature], wanted[feature]))
+  Kept {
+    uncut: kept.filter(feature => not is_cut(live[feature], wanted[feature])),
+    cut: kept.filter(feature => is_cut(live[feature], wanted[feature])),
+  }
 }
 
 // New features come on, then allowances are raised, then they're cut, and then the rest goes off. A
@@ -494,6 +528,7 @@ pub fn plan(catalog: Catalog, account: Account, live: Settings, wanted: Settings
   claim if succeeds { is_in_safe_order(catalog, account, live, result) }
   claim if succeeds { removes_dependents_first(catalog, account, live, result) }
   claim if succeeds { keeps_service_up(catalog, account, live, result) }
+  claim if succeeds { adjusts_in_order(result) }
   claim if fails Deadlock(deadlock) { is_deadlock(account, live, deadlock.features) }
   claim every group: List<Text> {
     if is_deadlock(account, live, group) { fails }
@@ -505,10 +540,13 @@ pub fn plan(catalog: Catalog, account: Account, live: Settings, wanted: Settings
   draft.switch_on_missing(job)
   spec started = draft.steps
   kept = kept_features(live, wanted)
-  draft.adjust(job, kept)
+  draft.adjust(job, kept.uncut)
+  spec raised = draft.steps
+  draft.adjust(job, kept.cut)
   spec adjusted = draft.steps
   draft.switch_off(job, job.surplus.removal_order)
-  proof phases_keep_service_up(job, started, adjusted, draft.steps, kept)
+  proof phases_keep_service_up(job, started, adjusted, draft.steps, kept.uncut + kept.cut)
+  proof phases_adjust_in_order(job, started, raised, adjusted, draft.steps, kept)
   prove every group: List<Text> { not is_deadlock(account, live, group) } by {
     if is_deadlock(account, live, group) {
       deadlock_stays_off(catalog, account, live, wanted, draft.steps, group)

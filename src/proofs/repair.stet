@@ -117,3 +117,29 @@ proof fn phases_keep_service_up(
   prove every at in started.size..adjusted.size { steps[at].change is not :switch_off(_) }
   prove every at in adjusted.size..steps.size { steps[at].change is :switch_off(_) }
 }
+
+proof fn phases_adjust_in_order(
+  job: Job,
+  started: [Step],
+  raised: [Step],
+  adjusted: [Step],
+  steps: [Step],
+  kept: Kept,
+) {
+  require only_starts_features(job, started), only_corrects(job.live, job.wanted, steps)
+  require kept.is_sound(job.live, job.wanted)
+  require adds_steps_for(started, raised, kept.uncut),
+    adds_steps_for(raised, adjusted, kept.cut),
+    adds_steps_for(adjusted, steps, job.surplus.removal_order)
+  require every feature in job.surplus.removal_order { not job.wanted.has(feature) }
+
+  claim adjusts_in_order(steps)
+
+  prove every at in 0..started.size { steps[at].change is not :adjust(_, _) }
+  prove every at in started.size..raised.size {
+    steps[at].change is :adjust(_, _) and not lowers_amount(steps[at].change)
+  }
+
+  prove every at in raised.size..adjusted.size { lowers_amount(steps[at].change) }
+  prove every at in adjusted.size..steps.size { steps[at].change is :switch_off(_) }
+}
