@@ -1,5 +1,6 @@
 // Says why the network differs from billing. This is for people, and has no effect on the repairs.
 import ./account { Account, Purchase }
+import ./network { Setting }
 import ./steps { Change, Step }
 
 pub table Cause | title: Str {
@@ -26,6 +27,8 @@ pub Explanation is Shown {
 }
 
 fn granting(purchases: [Purchase], feature: Str) -> List<Text> {
+  claim result.is_empty() == every purchase in purchases { not purchase.bundle.gives(feature) }
+
   purchases.filter(purchase => purchase.bundle.gives(feature)).map(purchase => {
     if purchase.count == 1 { purchase.name } else { "{purchase.count} x {purchase.name}" }
   })
@@ -43,7 +46,22 @@ fn delivers(change: Change) -> Bool {
   }
 }
 
+// Whether a line that's set to `had` is short of a setting that it has bought.
+spec fn falls_short(had: Setting?, bought: Setting) -> Bool {
+  setting = had else return true
+  (bought.pool is some(family) and setting.pool != family)
+    or (setting.amount is some(amount) and bought.amount is some(total) and amount < total)
+}
+
+// The customer lacks something that's paid for, or an ended bundle granted the feature.
+pub spec fn is_plan_change(account: Account, step: Step) -> Bool {
+  (step.change.after() is some(bought) and falls_short(step.change.before(), bought))
+    or any purchase in account.ended { purchase.bundle.gives(step.feature) }
+}
+
 pub fn explain(account: Account, step: Step) -> Explanation {
+  claim (result.cause is :plan_change) == is_plan_change(account, step)
+
   ended = granting(account.ended, step.feature)
   cause: Cause = if delivers(step.change) or not ended.is_empty() { :plan_change } else { :stray }
   Explanation { cause, active: granting(account.active, step.feature), ended }

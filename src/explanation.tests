@@ -27,3 +27,16 @@ test "a feature or an extra amount that no purchase accounts for is stray" {
   expect why(buying("", ended: "basic"), each("roaming", "fax")) == "stray: no purchase grants it"
   expect why(buying("basic"), "sms data data_gb=99") == "stray: the setting doesn't come from basic"
 }
+
+test "an allowance with no limit, or a pool that wasn't bought, is stray" {
+  expect why(
+    buying("basic"),
+    each("sms data data_gb", "sms data data_gb=2@lee", "sms data data_gb=3@lee"),
+  ) == "stray: the setting doesn't come from basic"
+}
+
+test "a bundle that's billed twice is named with its count" {
+  var account = buying("basic")
+  account.active[0].count = 2
+  expect why(account, "sms data data_gb=2") == "half-finished plan change: bought with 2 x basic"
+}
