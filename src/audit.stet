@@ -4,7 +4,8 @@ import ./billing { Billing }
 import ./decision { decide }
 import ./explanation { Explanation, explain }
 import ./network { Settings }
-import ./steps { Step }
+import ./steps { Step, setting_after }
+import ./subscription { is_as_billed, is_in_doubt, is_paid_for }
 
 // `report` is for people, and `repair_list` is CSV for whatever applies the repairs.
 pub data Audit { report: Text, repair_list: Text, held_lines: Int }
@@ -12,12 +13,69 @@ pub data Audit { report: Text, repair_list: Text, held_lines: Int }
 data Repair { step: Step, explanation: Explanation }
 type Finding = right | repairs(List<Repair>) | held(reasons: List<Text>)
 
+spec fn Finding.steps(self) -> [Step] {
+  if self is :repairs(repairs) { repairs.map(repair => repair.step) } else { [] }
+}
+
+// The claims here start from billing's rows, and join what's proved of billing and of the decision.
 fn examine(billing: Billing, line: Text, live: Settings) -> Finding {
+  claim if is_in_doubt(billing.catalog, billing.rows, line) { result is :held(_) }
+
+  // A line that isn't held ends up with exactly what's billed for it.
+  claim if result is not :held(_) {
+    every feature: Text {
+      is_as_billed(
+        billing.catalog,
+        billing.rows,
+        line,
+        feature,
+        setting_after(live, result.steps(), feature),
+      )
+    }
+  }
+
+  // Nothing goes off that the line pays for, or that its family shares with it.
+  claim every step in result.steps() {
+    not (step.change is :switch_off(_)
+      and is_paid_for(billing.catalog, billing.rows, line, step.feature))
+  }
+
+  // The decision is passed on as it is, so its claims about order and about holds apply here too.
+  claim if billing.account(line) returns account
+      and decide(billing.catalog, account, live) returns decided {
+    if decided is :repair(steps) {
+      result is not :held(_) and result.steps() == steps
+    } else {
+      result is :held(_)
+    }
+  }
+
+  claim if billing.account(line) returns account and result is :repairs(repairs) {
+    every repair in repairs {
+      (repair.explanation.cause is :plan_change) == explanation.is_plan_change(account, repair.step)
+    }
+  }
+
   account = billing.account(line) catch doubt { return :held(["{doubt}"]) }
+  prove every feature: Text {
+    account.is_bought(feature) == is_paid_for(billing.catalog, billing.rows, line, feature)
+      and every setting: network.Setting {
+        if account.is_bought(feature)
+            and account.is_right_setting(feature, billing.catalog.features.get(feature), setting) {
+          is_as_billed(billing.catalog, billing.rows, line, feature, setting)
+        }
+      }
+  } by {
+    subscription.account_is_as_billed(billing.catalog, billing.rows, line, account, feature)
+  }
+
   match decide(billing.catalog, account, live) {
     :repair([]) => :right
-    :repair(steps) =>
-      :repairs(steps.map(step => Repair { step, explanation: explain(account, step) }))
+    :repair(steps) => {
+      repairs = steps.map(step => Repair { step, explanation: explain(account, step) })
+      prove identical(repairs.map(repair => repair.step), steps)
+      :repairs(repairs)
+    }
     :contradictory(contradictions) => :held(contradictions.map(reason => "{reason}"))
     :deadlocked(deadlock) => :held(["{deadlock}"])
   }

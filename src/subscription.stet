@@ -1,9 +1,12 @@
 // A row of billing's export, and what the rows mean for a line. The spec functions go through all
 // the rows each time. billing.stet is proved to agree with them, and shares no code with them.
+part proofs/subscription
+
 import csv
-import ./account { Purchase }
+import ./account { Account, Purchase }
 import ./catalog { Catalog }
 import ./names { Name }
+import ./network { Setting }
 
 pub type Status = active | ended
 pub data Subscription { line: Name, family: Name?, bundle: Name, status: Status }
@@ -114,4 +117,46 @@ pub spec fn has_ended_purchases(
           row.bundle == purchase.name and has_lapsed(catalog, rows, row, line)
         })
     })
+}
+
+// Whether any row that applies to the line grants the feature.
+pub spec fn is_paid_for(catalog: Catalog, rows: [Subscription], line: Text, feature: Text) -> Bool {
+  any row in rows {
+    applies(catalog, rows, row, line)
+      and catalog.bundles.get(row.bundle) is some(bundle)
+      and (bundle.grants.has(feature) or bundle.allowances.has(feature))
+  }
+}
+
+pub spec fn allowance(catalog: Catalog, name: Text, feature: Text) -> Int {
+  bundle = catalog.bundles.get(name) else return 0
+  bundle.allowances.get(feature) else 0
+}
+
+pub spec fn paid_amount(catalog: Catalog, rows: [Subscription], line: Text, feature: Text) -> Int {
+  rows
+    .filter(row => applies(catalog, rows, row, line))
+    .sum(row => allowance(catalog, row.bundle, feature))
+}
+
+// Whether the rows call for this setting of the feature, where none means that it's off.
+pub spec fn is_as_billed(
+  catalog: Catalog,
+  rows: [Subscription],
+  line: Text,
+  feature: Text,
+  found: Setting?,
+) -> Bool {
+  setting = found else return not is_paid_for(catalog, rows, line, feature)
+  kind = catalog.features.get(feature)
+  has_right_amount = match setting.amount {
+    some(amount) => kind != :switch and amount == paid_amount(catalog, rows, line, feature)
+    none => kind == :switch
+  }
+
+  has_right_pool = every family: Text {
+    (setting.pool == family) == (kind == :pool and is_member(rows, line, family))
+  }
+
+  is_paid_for(catalog, rows, line, feature) and has_right_amount and has_right_pool
 }
