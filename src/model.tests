@@ -317,11 +317,57 @@ fn World.check_line(self, line: Str, found: audit.Audit) {
   }
 }
 
+// How the report begins the sentence for a row of the repair list.
+fn sentence_start(row: Str, live: Live) -> Text {
+  [number, _, action, feature, amount, pool, cause] =
+    row.split(',').list() else panic("a row has 7 cells")
+  to = setting_in_words("{amount},{pool}")
+  words = match action {
+    "on" => if amount == "" { "switch on {feature}" } else { "switch on {feature} at {to}" }
+    "adjust" => "adjust {feature} from {setting_in_words(live[feature])} to {to}"
+    else => "switch off {feature}"
+  }
+
+  "  {number}. {words} ({if cause == "stray" { "stray" } else { "half-finished plan change" }}: "
+}
+
+fn setting_in_words(cells: Str) -> Text {
+  (amount, some(pool)) = cells.cut(',') else panic("a setting has 2 cells")
+  "{if amount == "" { "on" } else { amount }}{if pool == "" { "" } else { " in pool {pool}" }}"
+}
+
+// A person reads the report and a program applies the list, so the two have to say the same.
+fn World.check_report(self, found: audit.Audit) {
+  rows = found.repair_list.lines()[1..]
+  report = found.report.lines()
+  var line = "", repaired = 0, held = 0, at = 0, is_repairing = false
+  for text in report[..report.size - 1] {
+    if not text.starts_with("  ") {
+      next = text.cut(':').0
+      expect line < next
+      line = next
+      is_repairing = text == "{line}: to repair"
+      if is_repairing { repaired += 1 } else { held += 1 }
+    } else if is_repairing {
+      expect rows[at].starts_with("{at + 1},{line},")
+      expect text.starts_with(sentence_start(rows[at], @live[line]))
+      at += 1
+    }
+  }
+
+  known = lines.count(name => not @live[name].is_empty() or @sales.any(sale => sale.line == name))
+  expect at == rows.size and found.held_lines == held
+  expect report[report.size - 1]
+    == "{known.with_noun("line", "lines")}: {known - repaired - held} right, "
+      + "{repaired} to repair in {at.with_noun("step", "steps")}, {held} held"
+}
+
 test "applying the repair list gives each line what it bought, safely" (seed: u64) {
   var rng = random.new(seed)
   for _ in 0..30 {
     world = random_world(edit rng)
     found = world.audited()
     for line in lines { world.check_line(line, found) }
+    world.check_report(found)
   }
 }
