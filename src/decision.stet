@@ -4,6 +4,7 @@ import ./account { Account, Contradiction }
 import ./catalog { Catalog }
 import ./network { Settings }
 import ./repair { Deadlock }
+import ./rules
 import ./steps { Step, setting_after }
 
 pub type Decision =
@@ -15,9 +16,9 @@ pub fn decide(catalog: Catalog, account: Account, live: Settings) -> Decision {
   claim (result is :contradictory(_)) == not account.is_consistent()
 
   // Any other line is repaired, unless some of its missing features all wait for each other.
-  claim if result is :deadlocked(deadlock) { repair.is_deadlock(account, live, deadlock.features) }
+  claim if result is :deadlocked(deadlock) { rules.is_deadlock(account, live, deadlock.features) }
   claim every group: List<Text> {
-    if repair.is_deadlock(account, live, group) { result is not :repair(_) }
+    if rules.is_deadlock(account, live, group) { result is not :repair(_) }
   }
 
   // The line ends up with exactly what it bought.
@@ -31,16 +32,16 @@ pub fn decide(catalog: Catalog, account: Account, live: Settings) -> Decision {
     }
   }
 
-  claim if result is :repair(steps) { repair.is_in_safe_order(catalog, account, live, steps) }
+  claim if result is :repair(steps) { rules.is_in_safe_order(catalog, account, live, steps) }
   claim if result is :repair(steps) {
-    repair.removes_dependents_first(catalog, account, live, steps)
+    rules.removes_dependents_first(catalog, account, live, steps)
   }
 
   // An old service stays up until all that's bought is in place, unless an exclusion forces it off.
-  claim if result is :repair(steps) { repair.keeps_service_up(catalog, account, live, steps) }
+  claim if result is :repair(steps) { rules.keeps_service_up(catalog, account, live, steps) }
 
   // One allowance is raised before another is cut.
-  claim if result is :repair(steps) { repair.adjusts_in_order(steps) }
+  claim if result is :repair(steps) { rules.adjusts_in_order(steps) }
 
   // Nothing that's paid for goes off, even for a moment.
   claim if result is :repair(steps) {
