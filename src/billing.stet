@@ -171,10 +171,6 @@ fn gather_doubts(by_line: ByLine, catalog: Catalog) -> Map<Text, Doubt> {
 
       doubts[name] = doubt
     }
-
-    prove every family: Text {
-      names.has(family) == casts_doubt(catalog, subscriptions, family)
-    }
   }
 
   doubts

@@ -121,12 +121,14 @@ pub proof fn search_is_exact(starts: [Text], found: [Text], is_link: fn(Text, Te
     found.has(node) == any start in starts { leads(start, node, is_link) }
   }
 
+  // Nothing is missed, since no link leaves what was found.
   prove every start: Text, node: Text {
     if starts.has(start) and leads(start, node, is_link) { found.has(node) }
   } by {
     stays_inside(start, node, is_link, other => found.has(other))
   }
 
+  // Nothing is extra, since each node was reached from an earlier one.
   prove every at in 0..found.size {
     any start in starts { leads(start, found[at], is_link) }
   } by {
@@ -165,10 +167,6 @@ pub proof fn same_links(
   require every one: Text, next: Text { is_link(one, next) == is_same(one, next) }
 
   claim leads(from, to, is_link) == leads(from, to, is_same)
-
-  prove every chain: Chain {
-    chain.joins(from, to, is_link) == chain.joins(from, to, is_same)
-  }
 }
 
 pub proof fn leads_through(from: Text, middle: Text, to: Text, is_link: fn(Text, Text) -> Bool) {

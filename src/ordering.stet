@@ -35,6 +35,7 @@ pub proof fn waits_only_for_bought(account: Account, feature: Text, other: Text)
 
   claim if waits_for(account, feature, other) { account.is_bought(other) }
 
+  // A consistent account has bought each direct prerequisite, so no chain leaves what's bought.
   chains.stays_inside(
     feature,
     other,
@@ -83,8 +84,7 @@ pub fn prerequisites(account: Account, features: [Text]) -> Map<Text, List<Text>
   var found = Map<Text, List<Text>>()
   if features.is_empty() { return found }
   links = direct_prerequisites(account)
-  for at, feature in features {
-    invariant every done in features[..at] { found.has(done) }
+  for feature in features {
     invariant every done, listed in found {
       every other: Text { listed.has(other) == waits_for(account, done, other) }
     }

@@ -108,11 +108,7 @@ fn Draft.adjust(edit self, job: Job, features: [Text]) {
     features.has(other) or @now.get(other) == (old @now).get(other)
   }
 
-  for feature in features {
-    invariant adds_steps_for(old @steps, @steps, features)
-
-    @correct(job, feature)
-  }
+  for feature in features { @correct(job, feature) }
 }
 
 // Switches off those of these surplus features that are still on.
@@ -128,18 +124,7 @@ fn Draft.switch_off(edit self, job: Job, features: [Text]) {
   }
 
   for at, feature in features {
-    invariant @is_sound(job)
-    invariant adds_steps_for(old @steps, @steps, features)
     invariant every done in features[..at] { not @now.has(done) }
-    invariant every other: Text {
-      features.has(other) or @now.get(other) == (old @now).get(other)
-    }
-
-    prove every other: Text {
-      if job.surplus.relies_on(other, feature) and not job.surplus.relies_on(feature, other) {
-        features[..at].has(other)
-      }
-    }
 
     @correct(job, feature)
   }
@@ -302,7 +287,6 @@ fn Draft.switch_on_missing(edit self, job: Job) {
     prove if @is_blocked(job, next) {
       can_start_nothing(job.catalog, job.account, job.live, @steps)
     } by {
-      prove every feature in waiting { not @is_ready(job, feature) or @is_blocked(job, feature) }
       all_are_held_up(job, self)
     }
 

@@ -145,10 +145,6 @@ fn rank(features: [Text], dependents: Links) -> Map<Text, Int> {
     }
 
     for feature in group {
-      invariant every done, affected in in_circle {
-        every other in affected { is_dependent(dependents, other, done) }
-      }
-
       ranks[feature] = at
       if group.size > 1 { in_circle[feature] = affected_by(dependents, [feature]) }
     }
@@ -223,19 +219,9 @@ pub fn Surplus.new(catalog: Catalog, account: Account, live: Settings) -> Surplu
           and was_prerequisite(catalog, account, from, to))
     }
 
-    invariant every done, excluded in stray_exclusions {
-      every other: Text {
-        excluded.has(other) == stray_excludes(catalog, account, done, other)
-      }
-    }
-
     ties = ties_of(catalog, account, feature)
     add_dependent(edit dependents, feature, ties.needs)
     stray_exclusions[feature] = ties.excludes
-  }
-
-  prove every from: Text, to: Text {
-    is_linked(dependents, from, to) == supports(catalog, account, live, from, to)
   }
 
   prove every feature: Text, other: Text {
@@ -251,13 +237,6 @@ pub fn Surplus.new(catalog: Catalog, account: Account, live: Settings) -> Surplu
 
   prove every feature: Text, other: Text {
     if features.has(other) and is_dependent(dependents, feature, other) { features.has(feature) }
-  } by {
-    chains.stays_inside(
-      other,
-      feature,
-      (first, second) => is_linked(dependents, first, second),
-      found => features.has(found),
-    )
   }
 
   Surplus { removal_order: removal_order(features, dependents), stray_exclusions, dependents }

@@ -18,11 +18,7 @@ proof fn deadlock_stays_off(
 
   if steps.last() is some(last) {
     earlier = steps[..steps.size - 1]
-    prove every at in 0..earlier.size { identical(earlier[..at], steps[..at]) }
     deadlock_stays_off(catalog, account, live, wanted, earlier, group)
-    prove if group.has(last.feature) {
-      last.change is :switch_on(_) and may_switch_on(catalog, account, live, earlier, last.feature)
-    }
   }
 }
 
@@ -32,14 +28,6 @@ proof fn clearing_lasts(job: Job, earlier: [Step], steps: [Step], at: Int) {
 
   claim if is_in_clearing(job.catalog, job.account, job.live, earlier, at) {
     is_in_clearing(job.catalog, job.account, job.live, steps, at)
-  }
-
-  prove every start: Int, end: Int {
-    if clears_way(job.catalog, job.account, job.live, earlier, start, end) {
-      clears_way(job.catalog, job.account, job.live, steps, start, end)
-    }
-  } by {
-    prove identical(earlier[..start], steps[..start])
   }
 }
 
@@ -67,18 +55,10 @@ proof fn starts_one_more(
     if is_in_clearing(job.catalog, job.account, job.live, earlier, at) {
       is_in_clearing(job.catalog, job.account, job.live, steps, at)
     }
-  } by {
-    clearing_lasts(job, earlier, steps, at)
   }
 
-  prove identical(steps[..earlier.size], earlier)
-  prove every at in earlier.size..steps.size - 1 { steps[at].change is :switch_off(_) }
   prove if earlier.size < steps.size - 1 {
     clears_way(job.catalog, job.account, job.live, steps, earlier.size, steps.size - 1)
-  }
-
-  prove every at in earlier.size..steps.size - 1 {
-    is_in_clearing(job.catalog, job.account, job.live, steps, at)
   }
 }
 
@@ -113,9 +93,6 @@ proof fn phases_keep_service_up(
   } by {
     clearing_lasts(job, started, steps, at)
   }
-
-  prove every at in started.size..adjusted.size { steps[at].change is not :switch_off(_) }
-  prove every at in adjusted.size..steps.size { steps[at].change is :switch_off(_) }
 }
 
 proof fn phases_adjust_in_order(
@@ -135,11 +112,7 @@ proof fn phases_adjust_in_order(
 
   claim adjusts_in_order(steps)
 
-  prove every at in 0..started.size { steps[at].change is not :adjust(_, _) }
   prove every at in started.size..raised.size {
     steps[at].change is :adjust(_, _) and not lowers_amount(steps[at].change)
   }
-
-  prove every at in raised.size..adjusted.size { lowers_amount(steps[at].change) }
-  prove every at in adjusted.size..steps.size { steps[at].change is :switch_off(_) }
 }

@@ -25,8 +25,6 @@ pub proof fn account_is_as_billed(
     }
   }
 
-  prove account.is_bought(feature) == is_paid_for(catalog, rows, line, feature)
-
   amounts_add_up(catalog, rows, line, account.active, feature)
 }
 
@@ -43,9 +41,6 @@ proof fn amounts_add_up(
     == paid_amount(catalog, rows, line, feature)
 
   applying = rows.filter(row => applies(catalog, rows, row, line))
-  prove every purchase in purchases {
-    purchase.count == applying.count(row => row.bundle == purchase.name)
-  }
 
   sums_by_bundle(catalog, applying, purchases, feature)
   sum_same(
