@@ -44,34 +44,29 @@ pub proof fn waits_only_for_bought(account: Account, feature: Text, other: Text)
   )
 }
 
-// The direct prerequisites of each purchased feature.
-fn direct_prerequisites(account: Account) -> Links {
+fn direct_prerequisites(account: Account, feature: Text) -> List<Text> {
+  claim every other: Text {
+    result.has(other) == is_prerequisite(account, other, feature)
+  }
+
+  account.active.flat_map(purchase => purchase.bundle.prerequisites(feature))
+}
+
+// The direct prerequisites of these features, and of any that they could lead to.
+fn prerequisite_links(account: Account, features: [Text]) -> Links {
+  claim every feature in features { result.has(feature) }
   claim every feature: Text, other: Text {
-    is_linked(result, feature, other) == is_prerequisite(account, other, feature)
+    is_linked(result, feature, other)
+      == (result.has(feature) and is_prerequisite(account, other, feature))
   }
 
-  var links = Links()
-  for at, purchase in account.active {
-    invariant every feature: Text, other: Text {
-      is_linked(links, feature, other)
-        == any done in account.active[..at] { done.bundle.puts_before(other, feature) }
-    }
-
-    if purchase.bundle.requires.is_empty() { continue }
-    spec before = links
-    given = purchase.bundle.grants + purchase.bundle.allowances.keys()
-    for position, given_feature in given {
-      invariant every feature: Text, other: Text {
-        is_linked(links, feature, other)
-          == (is_linked(before, feature, other)
-            or (given[..position].has(feature) and purchase.bundle.puts_before(other, feature)))
-      }
-
-      links.get_or_insert(given_feature, []).extend(purchase.bundle.prerequisites(given_feature))
-    }
+  claim every feature: Text, other: Text {
+    if is_prerequisite(account, other, feature) { result.has(other) }
   }
 
-  links
+  var relevant = Set.of(features)
+  relevant.extend(account.active.flat_map(purchase => purchase.bundle.requires))
+  Map.of(relevant.keys(), feature => (feature, direct_prerequisites(account, feature)))
 }
 
 // The prerequisites of each of these purchased features, and theirs in turn.
@@ -83,7 +78,7 @@ pub fn prerequisites(account: Account, features: [Text]) -> Map<Text, List<Text>
 
   var found = Map<Text, List<Text>>()
   if features.is_empty() { return found }
-  links = direct_prerequisites(account)
+  links = prerequisite_links(account, features)
   for feature in features {
     invariant every done, listed in found {
       every other: Text { listed.has(other) == waits_for(account, done, other) }
@@ -91,6 +86,7 @@ pub fn prerequisites(account: Account, features: [Text]) -> Map<Text, List<Text>
 
     starts: List<Text> = [feature]
     reached = chains.follow(links, starts)
+    prove every node in reached { links.has(node) }
     proof chains.search_is_exact(
       starts,
       reached,

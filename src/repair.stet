@@ -340,7 +340,7 @@ pub fn plan(catalog: Catalog, account: Account, live: Settings, wanted: Settings
     if is_deadlock(account, live, group) { fails }
   }
 
-  job = Job { catalog, account, live, wanted, surplus: Surplus.new(catalog, account, live) }
+  job = Job { catalog, account, live, wanted, surplus: Surplus.new(catalog, account, live, wanted) }
 
   var draft = Draft { now: live }
   draft.switch_on_missing(job)

@@ -191,7 +191,14 @@ fn removal_order(features: [Text], dependents: Links) -> List<Text> {
   features.sorted_by(feature => ranks[feature])
 }
 
-pub fn Surplus.new(catalog: Catalog, account: Account, live: Settings) -> Surplus {
+pub fn Surplus.new(
+  catalog: Catalog,
+  account: Account,
+  live: Settings,
+  wanted: Settings,
+) -> Surplus {
+  proved require every feature: Text { wanted.has(feature) == account.is_bought(feature) }
+
   claim every feature: Text {
     result.removal_order.has(feature) == is_surplus(account, live, feature)
   }
@@ -206,7 +213,7 @@ pub fn Surplus.new(catalog: Catalog, account: Account, live: Settings) -> Surplu
     }
   }
 
-  features = live.keys().filter(feature => source(account.active, feature) is none).sorted()
+  features = live.keys().filter(feature => not wanted.has(feature)).sorted()
   prove every feature: Text { features.has(feature) == is_surplus(account, live, feature) }
   var dependents = Map.of(features, feature => (feature, List<Text>()))
   var stray_exclusions = Map<Text, List<Text>>()
