@@ -132,15 +132,15 @@ fn Draft.switch_off(edit self, job: Job, features: [Text]) {
 
 // The features that have to go off before this one comes on.
 fn Draft.blockers(self, job: Job, feature: Text) -> List<Text> {
-  proved require job.is_sound()
+  proved require job.is_sound() and @is_sound(job)
 
   claim every other: Text {
     result.has(other)
       == (@now.has(other) and must_make_way(job.catalog, job.account, other, feature))
   }
 
-  @now.keys().filter(other => {
-    not job.wanted.has(other)
+  job.surplus.removal_order.filter(other => {
+    @now.has(other)
       and (clash(job.account, feature, other) or job.surplus.stray_exclusions[other].has(feature))
   })
 }
@@ -216,7 +216,7 @@ fn Draft.switch_on(edit self, job: Job, feature: Text) {
 
 // All that can come on without disturbing anything goes first.
 fn Draft.least_disturbing(self, job: Job, ready: [Text]) -> Text? {
-  proved require job.is_sound()
+  proved require job.is_sound() and @is_sound(job)
 
   claim (result is none) == ready.is_empty()
   claim if result is some(next) { ready.has(next) }
