@@ -25,6 +25,9 @@ The rest are the program's own choices:
 - For a line that has left a family, that family's shared bundles count as ended.
 - An ended bundle's exclusions affect the order of the steps, but never hold a line.
 - An ended bundle that's no longer in the catalog is ignored.
+- A line that's held for being in two families still shares its bundles, each with the family on its row.
+- A missing feature waits for its indirect prerequisites even if the feature between them is already on.
+- An unbought feature relies on another indirectly only through features that are on and unbought too.
 - Unbought features that rely on each other go off in the order of their names.
 - An allowance of 0 is a feature that's on.
 - An allowance that the network has on with no amount counts as unlimited, so giving it an amount is a cut. A change of pool is a cut only if the amount falls.

@@ -67,13 +67,33 @@ A line is held, and gets no steps, if:
 - it or a member of its family pays for a bundle that isn't in the catalog, or for a shared bundle on a row that names no family.
 
 ## What's proved, and what's tested
-Given the bundles that apply to a line and its live settings, these are proved of its steps (src/decision.stet):
-- They leave it with exactly its purchased features, with the right amounts and pool.
-- No step switches a feature on before what its active bundles require (as the table above defines it), or while something that they exclude is on.
-- No step switches a feature on while an unbought one is in its way, by either rule above. That includes a stray feature that excludes it.
-- No step switches off a feature that any active bundle grants, or touches one that's already right.
-- It's held as contradictory exactly when a requirement is unmet or an exclusion is broken.
+The proofs are about one line at a time. They start from the catalog, billing's rows and the line's live settings, once those have been read. They end at the line's steps, each with its cause, or at its being held.
 
-The rest is only tested: reading the files, finding which bundles apply through a family, the other reasons to hold a line, waiting for indirect prerequisites, the rest of the order (such as that an old service stays up until an exclusion forces it off), the explanations, and writing the list whole or not at all. One test applies the written list in random small worlds, and compares the outcome with a separate model.
+**Proved of what a line has bought** (src/billing.stet, by the rules in src/subscription.stet):
+- It has its own active subscriptions and the shared ones of its family, and no others. Each row counts once, whoever pays.
+- Its ended bundles are exactly its own, the shared ones that have ended in any family that it has been in, and the shared ones of a family that it has left. Those that the catalog no longer lists are left out.
+
+**Proved of the holds** (src/audit.stet and src/decision.stet):
+- A line is held exactly when one of the four reasons above applies, and then it has no steps.
+
+**Proved of any other line's steps** (the same two files, by the rules in src/rules.stet):
+- They leave it with exactly the features that billing's rows pay for, with the right amounts and pool.
+- No step switches off a feature that's paid for, or touches one that's already right.
+- No step switches a feature on before its prerequisites, however indirect, or while an unbought feature is in its way, by either rule above.
+- An old feature stays on until all that's bought is on and adjusted, unless it's in a new one's way or relies on a feature that is. Then it goes off just before the new one comes on, once no missing feature can come on freely.
+- Allowances are adjusted after all the new features are on, with raises before cuts.
+- A step is put down to a plan change exactly when the line lacks something that's paid for, or an ended bundle granted the feature (src/explanation.stet).
+
+**Checked on every run:** a feature goes off only after those that rely on it, however indirectly, unless they rely on each other. A library proposes that order, and src/surplus.stet checks it for each line. It's proved that the steps keep the rule if the check passes. If it ever failed, the command would stop with code 101 and save nothing.
+
+**Only tested:**
+- reading the three files, and refusing a catalog that makes no sense
+- going through every line, and writing its steps into the report and the repair list, with the totals and the exit code
+- the words that explain a step or a hold, and the names in them
+- the order among steps that the rules above leave open, such as for features that rely on each other
+- saving the list whole or not at all
+- that the command finishes without a crash, since the proofs only cover runs that do.
+
+One test makes up small worlds, applies the written list, and compares each step, each cause and the report with a separate model.
 
 Everything is kept in memory. A million lines that needed eight steps each took about 20 seconds and 2.2 GB.
