@@ -7,17 +7,39 @@ pub MissingColumn is Shown {
   fn text(self) -> Text { "the header has no column named {@name}" }
 }
 
+// Other columns may share a name, but each of the row's own has to be there just once.
+fn check_header(names: [Text], needed: [Text], file_line: Size) {
+  for name in needed {
+    count = names.count(heading => heading.trim() == name)
+    if count == 0 { fail MissingColumn { name } }
+    if count > 1 {
+      fail csv.ParseError { line: file_line, kind: :duplicate_column }
+    }
+  }
+}
+
 // Passes each row to `handle`, with its line number in the file.
 pub fn each_row<Row: csv.Csv + Owned, E>(text: Str, handle: fn(Row, Int) fails E) {
-  var reader = csv.named_reader(text, ',')
-  reader.rename_columns(name => name.trim())
+  var reader = csv.named_line_reader_with(csv.Options {
+    leniency: csv.Leniency { trim_around_quotes: true },
+    header_rules: csv.HeaderRules { duplicate_names: :first },
+    max_row_bytes: Size.max_items(),
+  })
+
+  var has_header = false
+  for line in text.lines() {
+    match reader.add_line(line) {
+      :row => handle(reader.decode<Row>(csv.RecordOptions { trim_cells: true }), reader.line)
+      :invalid(kind) => fail csv.ParseError { line: reader.error_line(), kind }
+      :need_input => if not has_header and not reader.names.is_empty() {
+        check_header(reader.names, csv.column_names<Row>(), reader.line)
+        has_header = true
+      }
+    }
+  }
+
+  if reader.end() is :invalid(kind) { fail csv.ParseError { line: reader.error_line(), kind } }
 
   // Without this, an export that failed and left an empty file would pass for one with no rows.
-  for name in csv.column_names<Row>() {
-    if not reader.names.has(name) { fail MissingColumn { name } }
-  }
-
-  while reader.next() {
-    handle(reader.decode<Row>(csv.RecordOptions { trim_cells: true }), reader.line)
-  }
+  if not has_header { check_header([], csv.column_names<Row>(), 1) }
 }
