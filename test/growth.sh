@@ -2,28 +2,50 @@
 # Each case takes about a second, or minutes if work is repeated that could be done once.
 set -eu
 
-# Runs the built program on the three files, and compares the report's last line.
+# Runs the built program on the three files, and compares the exit code and the report's last line.
 expect_in_time() {
+  code=0
   timeout 20 "$PROGRAM" --catalog catalog.json --billing billing.csv --network network.csv \
-    --repairs repairs.csv > report.txt || { echo "$1: exit code $?, where 124 is too slow"; exit 1; }
-  summary=$(tail -n 1 report.txt | tr -d ,)
-  test "$summary" = "$2" || { echo "$1: expected '$2', but got '$summary'"; exit 1; }
+    --repairs repairs.csv > report.txt || code=$?
+  test "$code" != 124 || { echo "$1: too slow"; exit 1; }
+  found="$code: $(tail -n 1 report.txt | tr -d ,)"
+  test "$found" = "$2" || { echo "$1: expected '$2', but got '$found'"; exit 1; }
 }
 
-# Years of plans all grant the same few features, which each line has as strays.
+# Years of plans all grant the same few features.
 awk 'BEGIN {
-  printf "{\"features\": {\"sms\": \"switch\", \"data\": \"switch\", \"voice\": \"switch\"},"
-  printf "\"bundles\": {\"calls\": {\"grants\": [\"voice\"]}"
-  for (plan = 0; plan < 10000; plan++)
-    printf ",\"plan%d\": {\"grants\": [\"sms\", \"data\"], \"requires\": [\"data\"]}", plan
-  print "}}"
-
-  print "line,family,bundle,status" > "billing.csv"
-  print "line,feature,amount,pool" > "network.csv"
-  for (line = 0; line < 50000; line++) {
-    print line ",,calls,active" > "billing.csv"
-    print line ",sms,,\n" line ",data,," > "network.csv"
+  printf "{\"features\": {\"sms\": \"switch\", \"data\": \"switch\", \"voice\": \"switch\","
+  printf "\"bar\": \"switch\"}, \"bundles\": {\"calls\": {\"grants\": [\"voice\"]},"
+  printf "\"barred\": {\"grants\": [\"bar\"]}"
+  for (plan = 0; plan < 10000; plan++) {
+    printf ",\"plan%d\": {\"grants\": [\"sms\", \"data\"], \"requires\": [\"data\"],", plan
+    printf "\"excludes\": [\"bar\"]}"
   }
+  print "}}"
 }' > catalog.json
 
-expect_in_time "a large catalog" "50000 lines: 0 right 50000 to repair in 150000 steps 0 held"
+# Takes the case's name, each line's subscriptions and features, and what's expected.
+with_large_catalog() {
+  awk -v billed="$2" -v live="$3" 'BEGIN {
+    rows = split(billed, row, " ")
+    features = split(live, feature, " ")
+    print "line,family,bundle,status" > "billing.csv"
+    print "line,feature,amount,pool" > "network.csv"
+    for (line = 0; line < 50000; line++) {
+      for (at = 1; at <= rows; at++) print line ",," row[at] > "billing.csv"
+      for (at = 1; at <= features; at++) print line "," feature[at] ",," > "network.csv"
+    }
+  }'
+  expect_in_time "$1" "$4"
+}
+
+three_each="0: 50000 lines: 0 right 50000 to repair in 150000 steps 0 held"
+with_large_catalog "right" "plan1,active" "sms data" \
+  "0: 50000 lines: 50000 right 0 to repair in 0 steps 0 held"
+with_large_catalog "held" "plan1,active barred,active" "sms" \
+  "1: 50000 lines: 0 right 0 to repair in 0 steps 50000 held"
+with_large_catalog "missing" "plan1,active calls,active" "" "$three_each"
+with_large_catalog "left over" "plan1,ended barred,active" "sms data" "$three_each"
+with_large_catalog "stray" "calls,active" "sms data" "$three_each"
+with_large_catalog "stray, and in the way" "barred,active" "sms data" "$three_each"
+with_large_catalog "not in the catalog" "calls,active" "fax telex" "$three_each"
