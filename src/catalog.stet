@@ -1,5 +1,6 @@
 // The catalog: the features that exist, and what each bundle grants, requires and excludes.
 import json { Json }
+import ./chains { Links, is_linked }
 import ./names { Name }
 
 pub type Amount = Int where it >= 0
@@ -17,10 +18,30 @@ pub data Bundle {
   is_shared: Bool = false,
 }
 
-pub data Catalog { features: Map<Name, Kind>, bundles: Map<Name, Frozen<Bundle>> }
+pub type Bundles = Map<Name, Frozen<Bundle>>
+
+data CatalogFile { features: Map<Name, Kind>, bundles: Bundles }
 
 Bundle is Json { is_shared as "shared" }
-Catalog is Json
+CatalogFile is Json
+
+// A stray feature could have come from any bundle that grants it. So `exclusions` and `needs` have
+// what all of those exclude, and put before it, to save searching the bundles for each line.
+pub type Catalog {
+  pub readonly features: Map<Name, Kind>,
+  pub readonly bundles: Bundles,
+  pub readonly exclusions: Links,
+  pub readonly needs: Links,
+}
+  claim every feature: Text, other: Text {
+    is_linked(@exclusions, feature, other)
+      == any _, bundle in @bundles { bundle.gives(feature) and bundle.excludes.has(other) }
+  }
+
+  claim every feature: Text, other: Text {
+    is_linked(@needs, feature, other)
+      == any _, bundle in @bundles { bundle.puts_before(other, feature) }
+  }
 
 pub table Mistake | message: Str {
   unknown_feature | "isn't among the catalog's features"
@@ -85,19 +106,63 @@ fn Bundle.mistake(self, feature: Str, listed_as: Kind?) -> Mistake? {
   none
 }
 
+spec fn is_gathered(found: Map<Text, Set<Text>>, feature: Text, other: Text) -> Bool {
+  found.get(feature) is some(others) and others.has(other)
+}
+
+// Links each feature to all that `targets` lists for it, in any bundle that grants it.
+fn gather_links(bundles: Bundles, targets: fn(Bundle, Text) -> List<Text>) -> Links {
+  claim every feature: Text, other: Text {
+    is_linked(result, feature, other) == any _, bundle in bundles {
+      bundle.gives(feature) and targets(bundle, feature).has(other)
+    }
+  }
+
+  var found = Map<Text, Set<Text>>()
+  for _, bundle in bundles {
+    invariant every feature: Text, other: Text {
+      is_gathered(found, feature, other) == any name, done in bundles {
+        not _rest.has(name) and done.gives(feature) and targets(done, feature).has(other)
+      }
+    }
+
+    spec before = found
+    given = bundle.grants + bundle.allowances.keys()
+    for at, next in given {
+      invariant every feature: Text, other: Text {
+        is_gathered(found, feature, other)
+          == (is_gathered(before, feature, other)
+            or (given[..at].has(feature) and targets(bundle, feature).has(other)))
+      }
+
+      found.get_or_insert(next, Set()).extend(targets(bundle, next))
+    }
+  }
+
+  links = Map.of(found.keys(), feature => (feature, found[feature].keys()))
+  prove every feature: Text { links.has(feature) == found.has(feature) }
+  prove every feature: Text, other: Text {
+    is_linked(links, feature, other) == is_gathered(found, feature, other)
+  }
+
+  links
+}
+
 pub fn parse(text: Str) -> Catalog {
   // A misspelled "excludes" must not be skipped, so the reading is strict.
-  catalog = json.decode_strict<Catalog>(text) catch e {
+  CatalogFile { features, bundles } = json.decode_strict<CatalogFile>(text) catch e {
     fail Unreadable { path: e.path, reason: "{e.reason}" }
   }
 
-  for name, bundle in catalog.bundles {
+  for name, bundle in bundles {
     for feature in bundle.grants + bundle.allowances.keys() + bundle.requires + bundle.excludes {
-      if bundle.mistake(feature, catalog.features.get(feature)) is some(mistake) {
+      if bundle.mistake(feature, features.get(feature)) is some(mistake) {
         fail InvalidBundle { bundle: name, feature, mistake }
       }
     }
   }
 
-  catalog
+  exclusions = gather_links(bundles, (bundle, _) => bundle.excludes)
+  needs = gather_links(bundles, (bundle, feature) => bundle.prerequisites(feature))
+  Catalog { features, bundles, exclusions, needs }
 }

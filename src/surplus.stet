@@ -3,7 +3,7 @@ part proofs/surplus
 
 import graph
 import ./account { Account, source }
-import ./catalog { Bundle, Catalog }
+import ./catalog { Catalog }
 import ./chains { Links, fits, is_linked, leads }
 import ./network { Settings }
 import ./ordering { is_stray, is_surplus, relies_on, stray_excludes, supports, was_prerequisite }
@@ -40,12 +40,6 @@ pub spec fn Surplus.is_removal_order(self, features: [Text]) -> Bool {
     })
 }
 
-// The bundles that a stray feature could have come from. There are none if it isn't stray.
-fn stray_origins(catalog: Catalog, account: Account, feature: Text) -> List<Frozen<Bundle>> {
-  if (source(account.active, feature) else source(account.ended, feature)) is not none { return [] }
-  catalog.bundles.values().filter(bundle => bundle.gives(feature))
-}
-
 // What an unbought feature excludes for being stray, and what it needs.
 data Ties { excludes: List<Text>, needs: List<Text> }
 
@@ -58,25 +52,17 @@ fn ties_of(catalog: Catalog, account: Account, feature: Text) -> Ties {
     result.needs.has(other) == was_prerequisite(catalog, account, other, feature)
   }
 
-  origins = stray_origins(catalog, account, feature)
-  as_stray = origins.flat_map(bundle => bundle.prerequisites(feature))
-  as_leftover = account.ended.flat_map(purchase => purchase.bundle.prerequisites(feature))
-  prove every other: Text {
-    as_leftover.has(other)
-      == any purchase in account.ended { purchase.bundle.puts_before(other, feature) }
+  if (source(account.active, feature) else source(account.ended, feature)) is none {
+    return Ties {
+      excludes: catalog.exclusions.get(feature) else [],
+      needs: catalog.needs.get(feature) else [],
+    }
   }
 
-  prove every other: Text {
-    as_stray.has(other) == any bundle in origins { bundle.puts_before(other, feature) }
+  Ties {
+    excludes: [],
+    needs: account.ended.flat_map(purchase => purchase.bundle.prerequisites(feature)),
   }
-
-  prove every other: Text {
-    as_stray.has(other)
-      == (is_stray(account, feature)
-        and any _, bundle in catalog.bundles { bundle.puts_before(other, feature) })
-  }
-
-  Ties { excludes: origins.flat_map(bundle => bundle.excludes), needs: as_stray + as_leftover }
 }
 
 // Lists the feature as a dependent of each of its needs that has an entry.
