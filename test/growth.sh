@@ -49,3 +49,20 @@ with_large_catalog "left over" "plan1,ended barred,active" "sms data" "$three_ea
 with_large_catalog "stray" "calls,active" "sms data" "$three_each"
 with_large_catalog "stray, and in the way" "barred,active" "sms data" "$three_each"
 with_large_catalog "not in the catalog" "calls,active" "fax telex" "$three_each"
+
+# One line has swapped all of its add-ons for others.
+awk 'BEGIN {
+  print "line,family,bundle,status" > "billing.csv"
+  print "line,feature,amount,pool" > "network.csv"
+  for (at = 0; at < 500; at++) {
+    comma = at ? "," : ""
+    features = features comma "\"old" at "\": \"switch\", \"new" at "\": \"switch\""
+    bundles = bundles comma "\"was" at "\": {\"grants\": [\"old" at "\"]},"
+    bundles = bundles "\"now" at "\": {\"grants\": [\"new" at "\"]}"
+    print "1,,was" at ",ended\n1,,now" at ",active" > "billing.csv"
+    print "1,old" at ",," > "network.csv"
+  }
+  print "{\"features\": {" features "}, \"bundles\": {" bundles "}}"
+}' > catalog.json
+
+expect_in_time "swapped add-ons" "0: 1 line: 0 right 1 to repair in 1000 steps 0 held"
