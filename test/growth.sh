@@ -50,19 +50,35 @@ with_large_catalog "stray" "calls,active" "sms data" "$three_each"
 with_large_catalog "stray, and in the way" "barred,active" "sms data" "$three_each"
 with_large_catalog "not in the catalog" "calls,active" "fax telex" "$three_each"
 
-# One line has swapped all of its add-ons for others.
-awk 'BEGIN {
-  print "line,family,bundle,status" > "billing.csv"
-  print "line,feature,amount,pool" > "network.csv"
-  for (at = 0; at < 500; at++) {
-    comma = at ? "," : ""
-    features = features comma "\"old" at "\": \"switch\", \"new" at "\": \"switch\""
-    bundles = bundles comma "\"was" at "\": {\"grants\": [\"old" at "\"]},"
-    bundles = bundles "\"now" at "\": {\"grants\": [\"new" at "\"]}"
-    print "1,,was" at ",ended\n1,,now" at ",active" > "billing.csv"
-    print "1,old" at ",," > "network.csv"
-  }
-  print "{\"features\": {" features "}, \"bundles\": {" bundles "}}"
-}' > catalog.json
+# One line has swapped all of its add-ons for others. Takes the case's name, a rule for each old
+# bundle and each new one, and whether billing remembers the old ones. In a rule, # is the add-on's
+# number, and @ is the next one.
+with_many_add_ons() {
+  awk -v old_rule="$2" -v new_rule="$3" -v remembers="$4" '
+    function bundle(name, at, rule) {
+      gsub(/#/, at, rule)
+      gsub(/@/, at < 499 ? at + 1 : at, rule)
+      return "\"" name at "\": {\"grants\": [\"" name at "\"]" (rule ? ", " rule : "") "}"
+    }
 
-expect_in_time "swapped add-ons" "0: 1 line: 0 right 1 to repair in 1000 steps 0 held"
+    BEGIN {
+      print "line,family,bundle,status" > "billing.csv"
+      print "line,feature,amount,pool" > "network.csv"
+      for (at = 0; at < 500; at++) {
+        comma = at ? "," : ""
+        features = features comma "\"old" at "\": \"switch\", \"new" at "\": \"switch\""
+        bundles = bundles comma bundle("old", at, old_rule) "," bundle("new", at, new_rule)
+        if (remembers == "yes") print "1,,old" at ",ended" > "billing.csv"
+        print "1,,new" at ",active" > "billing.csv"
+        print "1,old" at ",," > "network.csv"
+      }
+      print "{\"features\": {" features "}, \"bundles\": {" bundles "}}"
+    }' > catalog.json
+  expect_in_time "$1" "0: 1 line: 0 right 1 to repair in 1000 steps 0 held"
+}
+
+with_many_add_ons "unrelated add-ons" '' '' yes
+with_many_add_ons "each excludes an old one" '' '"excludes": ["old#"]' yes
+with_many_add_ons "each is excluded by a stray" '"excludes": ["new#"]' '' no
+with_many_add_ons "each requires the next" '"requires": ["old@"]' '"requires": ["new@"]' yes
+with_many_add_ons "each excludes part of a chain" '"requires": ["old@"]' '"excludes": ["old#"]' yes
