@@ -83,15 +83,19 @@ pub spec fn Bundle.puts_before(self, first: Text, second: Text) -> Bool {
   @requires.has(first) and @gives(second) and not (@requires.has(second) and @gives(first))
 }
 
-// Whether the bundle grants one of these features and excludes the other.
-pub fn Bundle.separates(self, one: Str, other: Str) -> Bool {
-  claim if @gives(one) and @excludes.has(other) { result }
-  claim if @gives(other) and @excludes.has(one) { result }
-  claim if result {
-    (@gives(one) and @excludes.has(other)) or (@gives(other) and @excludes.has(one))
-  }
+// The features that this bundle doesn't let a line have beside this one.
+pub fn Bundle.clashes(self, feature: Text) -> List<Text> {
+  claim every other: Text { result.has(other) == @separates(feature, other) }
 
-  (@excludes.has(one) and @gives(other)) or (@excludes.has(other) and @gives(one))
+  var found = List<Text>()
+  if @gives(feature) { found.extend(@excludes) }
+  if @excludes.has(feature) { found.append(@grants + @allowances.keys()) }
+  found
+}
+
+// Whether the bundle grants one of these features and excludes the other.
+pub spec fn Bundle.separates(self, one: Text, other: Text) -> Bool {
+  (@gives(one) and @excludes.has(other)) or (@gives(other) and @excludes.has(one))
 }
 
 fn Bundle.mistake(self, feature: Str, listed_as: Kind?) -> Mistake? {

@@ -109,23 +109,24 @@ pub spec fn stray_excludes(catalog: Catalog, account: Account, stray: Text, feat
     and (any _, bundle in catalog.bundles { bundle.gives(stray) and bundle.excludes.has(feature) })
 }
 
-// Whether `other` isn't bought, and has to be off before `feature` comes on.
-pub spec fn must_make_way(catalog: Catalog, account: Account, other: Text, feature: Text) -> Bool {
-  is_excluded = (any purchase in account.active { purchase.bundle.separates(feature, other) })
-    or (any purchase in account.ended { purchase.bundle.separates(feature, other) })
-
-  (is_excluded and not account.is_bought(other)) or stray_excludes(catalog, account, other, feature)
-}
-
 // Whether the line's own bundles keep two features apart. Ended ones count, since what they left on
 // the network is still subject to their exclusions.
-pub fn clash(account: Account, one: Text, other: Text) -> Bool {
-  claim every purchase in account.active {
-    if purchase.bundle.gives(one) and purchase.bundle.excludes.has(other) { result }
-  }
+spec fn is_excluded(account: Account, feature: Text, other: Text) -> Bool {
+  (any purchase in account.active { purchase.bundle.separates(feature, other) })
+    or (any purchase in account.ended { purchase.bundle.separates(feature, other) })
+}
 
-  account.active.any(purchase => purchase.bundle.separates(one, other))
-    or account.ended.any(purchase => purchase.bundle.separates(one, other))
+// Whether `other` isn't bought, and has to be off before `feature` comes on.
+pub spec fn must_make_way(catalog: Catalog, account: Account, other: Text, feature: Text) -> Bool {
+  (is_excluded(account, feature, other) and not account.is_bought(other))
+    or stray_excludes(catalog, account, other, feature)
+}
+
+pub fn clashes(account: Account, feature: Text) -> List<Text> {
+  claim every other: Text { result.has(other) == is_excluded(account, feature, other) }
+
+  account.active.flat_map(purchase => purchase.bundle.clashes(feature))
+    + account.ended.flat_map(purchase => purchase.bundle.clashes(feature))
 }
 
 pub spec fn is_surplus(account: Account, live: Settings, feature: Text) -> Bool {

@@ -15,6 +15,6 @@ test "a bundle that grants what it requires puts that first" {
 
 test "an exclusion works both ways, and outlasts its bundle" {
   account = each(buying("hd_voice"), buying("", ended: "hd_voice"))
-  expect clash(account, "volte", "voice_3g") and clash(account, "voice_3g", "volte")
-  expect not clash(account, "data", "voice_3g")
+  expect clashes(account, "volte") == ["voice_3g"] and clashes(account, "voice_3g") == ["volte"]
+  expect clashes(account, "data").is_empty()
 }

@@ -4,7 +4,7 @@ part proofs/repair
 import ./account { Account }
 import ./catalog { Catalog }
 import ./network { Setting, Settings }
-import ./ordering { clash, is_prerequisite, must_make_way, relies_on, stray_excludes, waits_for }
+import ./ordering { is_prerequisite, must_make_way, relies_on, waits_for }
 import ./rules {
   adjusts_in_order, can_start_nothing, clears_way, is_deadlock, is_forced_off, is_in_clearing,
   is_in_safe_order, keeps_service_up, lowers_amount, may_switch_off, may_switch_on, only_corrects,
@@ -38,9 +38,10 @@ spec fn Job.is_sound(self) -> Bool {
     and (every feature: Text, other: Text {
       @surplus.relies_on(feature, other) == relies_on(@catalog, @account, @live, feature, other)
     })
-    and (every feature, excluded in @surplus.stray_exclusions {
+    and (every feature, listed in @surplus.in_way_of {
       every other: Text {
-        excluded.has(other) == stray_excludes(@catalog, @account, feature, other)
+        listed.has(other)
+          == (@live.has(other) and must_make_way(@catalog, @account, other, feature))
       }
     })
 }
@@ -130,7 +131,7 @@ fn Draft.switch_off(edit self, job: Job, features: [Text]) {
   }
 }
 
-// The features that have to go off before this one comes on.
+// The features that still have to go off before this missing one comes on.
 fn Draft.blockers(self, job: Job, feature: Text) -> List<Text> {
   proved require job.is_sound() and @is_sound(job)
 
@@ -139,10 +140,7 @@ fn Draft.blockers(self, job: Job, feature: Text) -> List<Text> {
       == (@now.has(other) and must_make_way(job.catalog, job.account, other, feature))
   }
 
-  job.surplus.removal_order.filter(other => {
-    @now.has(other)
-      and (clash(job.account, feature, other) or job.surplus.stray_exclusions[other].has(feature))
-  })
+  job.surplus.in_way_of[feature].filter(other => @now.has(other))
 }
 
 // Whether each step switches a feature on, or clears the way for one.

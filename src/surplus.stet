@@ -6,11 +6,11 @@ import ./account { Account, source }
 import ./catalog { Catalog }
 import ./chains { Links, fits, is_linked, leads }
 import ./network { Settings }
-import ./ordering { is_stray, is_surplus, relies_on, stray_excludes, supports, was_prerequisite }
+import ./ordering { is_stray, is_surplus, must_make_way, relies_on, supports, was_prerequisite }
 
 pub type Surplus {
-  pub readonly removal_order: List<Text>,                // each before those that it relies on
-  pub readonly stray_exclusions: Map<Text, List<Text>>,  // empty for an ended bundle's leftover
+  pub readonly removal_order: List<Text>,  // each before those that it relies on
+  pub readonly in_way_of: Links,           // for each missing feature, those that have to go first
   dependents: Links,
 }
   claim @is_removal_order(@removal_order)
@@ -40,29 +40,37 @@ pub spec fn Surplus.is_removal_order(self, features: [Text]) -> Bool {
     })
 }
 
-// What an unbought feature excludes for being stray, and what it needs.
-data Ties { excludes: List<Text>, needs: List<Text> }
+fn has_no_source(account: Account, feature: Text) -> Bool {
+  claim result == is_stray(account, feature)
 
-fn ties_of(catalog: Catalog, account: Account, feature: Text) -> Ties {
+  source(account.active, feature) is none and source(account.ended, feature) is none
+}
+
+// What an unbought feature needs, by the bundles that it may have come from.
+fn needs_of(catalog: Catalog, account: Account, feature: Text) -> List<Text> {
   claim every other: Text {
-    result.excludes.has(other) == stray_excludes(catalog, account, feature, other)
+    result.has(other) == was_prerequisite(catalog, account, other, feature)
   }
+
+  if has_no_source(account, feature) { return catalog.needs.get(feature) else [] }
+  account.ended.flat_map(purchase => purchase.bundle.prerequisites(feature))
+}
+
+// Those of the unbought features that have to go off before `new` comes on.
+fn in_way(catalog: Catalog, account: Account, unbought: [Text], new: Text) -> List<Text> {
+  proved require every feature in unbought { not account.is_bought(feature) }
 
   claim every other: Text {
-    result.needs.has(other) == was_prerequisite(catalog, account, other, feature)
+    result.has(other) == (unbought.has(other) and must_make_way(catalog, account, other, new))
   }
 
-  if (source(account.active, feature) else source(account.ended, feature)) is none {
-    return Ties {
-      excludes: catalog.exclusions.get(feature) else [],
-      needs: catalog.needs.get(feature) else [],
-    }
-  }
-
-  Ties {
-    excludes: [],
-    needs: account.ended.flat_map(purchase => purchase.bundle.prerequisites(feature)),
-  }
+  clashes = Set.of(ordering.clashes(account, new))
+  unbought.filter(other => {
+    clashes.has(other)
+      or (catalog.exclusions.get(other) is some(excluded)
+        and excluded.has(new)
+        and has_no_source(account, other))
+  })
 }
 
 // Lists the feature as a dependent of each of its needs that has an entry.
@@ -193,16 +201,15 @@ pub fn Surplus.new(
     result.relies_on(feature, other) == relies_on(catalog, account, live, feature, other)
   }
 
-  claim every feature, excluded in result.stray_exclusions {
+  claim every feature, listed in result.in_way_of {
     every other: Text {
-      excluded.has(other) == stray_excludes(catalog, account, feature, other)
+      listed.has(other) == (live.has(other) and must_make_way(catalog, account, other, feature))
     }
   }
 
   features = live.keys().filter(feature => not wanted.has(feature)).sorted()
   prove every feature: Text { features.has(feature) == is_surplus(account, live, feature) }
   var dependents = Map.of(features, feature => (feature, List<Text>()))
-  var stray_exclusions = Map<Text, List<Text>>()
   for at, feature in features {
     invariant every other: Text { dependents.has(other) == features.has(other) }
     invariant every from: Text, to: Text {
@@ -212,9 +219,7 @@ pub fn Surplus.new(
           and was_prerequisite(catalog, account, from, to))
     }
 
-    ties = ties_of(catalog, account, feature)
-    add_dependent(edit dependents, feature, ties.needs)
-    stray_exclusions[feature] = ties.excludes
+    add_dependent(edit dependents, feature, needs_of(catalog, account, feature))
   }
 
   prove every feature: Text, other: Text {
@@ -232,7 +237,12 @@ pub fn Surplus.new(
     if features.has(other) and is_dependent(dependents, feature, other) { features.has(feature) }
   }
 
-  Surplus { removal_order: removal_order(features, dependents), stray_exclusions, dependents }
+  var in_way_of = Map<Text, List<Text>>()
+  for new, _ in wanted {
+    if not live.has(new) { in_way_of[new] = in_way(catalog, account, features, new) }
+  }
+
+  Surplus { removal_order: removal_order(features, dependents), in_way_of, dependents }
 }
 
 // These surplus features and the ones that rely on them, in the order for removal.
