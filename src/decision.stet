@@ -32,6 +32,16 @@ pub fn decide(catalog: Catalog, account: Account, live: Settings) -> Decision {
     }
   }
 
+  // Each step finds its feature as it says, and leaves it as it ends. The rules below go by a
+  // step's kind, so without this a feature could come on as an "adjustment" and escape them.
+  claim if result is :repair(steps) {
+    every at, step in steps {
+      step.change.before() == setting_after(live, steps[..at], step.feature)
+        and step.change.after() == setting_after(live, steps, step.feature)
+        and step.change.before() != step.change.after()
+    }
+  }
+
   claim if result is :repair(steps) { rules.is_in_safe_order(catalog, account, live, steps) }
   claim if result is :repair(steps) {
     rules.removes_dependents_first(catalog, account, live, steps)
