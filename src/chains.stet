@@ -125,6 +125,7 @@ pub proof fn search_is_exact(starts: [Text], found: [Text], is_link: fn(Text, Te
   prove every start: Text, node: Text {
     if starts.has(start) and leads(start, node, is_link) { found.has(node) }
   } by {
+    // The start was found, so the whole chain from it was.
     stays_inside(start, node, is_link, other => found.has(other))
   }
 

@@ -266,9 +266,6 @@ fn Draft.switch_on_missing(edit self, job: Job) {
     prove every feature in waiting { ready.has(feature) == @is_ready(job, feature) }
     prove if ready.is_empty() { is_deadlock(job.account, job.live, waiting) } by {
       prove every feature in waiting { not @is_ready(job, feature) }
-      prove every feature: Text, other: Text {
-        if waits_for(job.account, feature, other) and not @now.has(other) { waiting.has(other) }
-      }
 
       prove every feature in waiting {
         any other: Text {
