@@ -1,7 +1,11 @@
 # Notes
 
 ## Open questions
-None.
+- **Should more be done about a billing export that's cut short between rows?** Only a line with no rows left is held. One that keeps just its ended rows is switched off, and a family whose payer's row is lost has its pool switched off. A row count from billing, or a limit on how many lines one run may disconnect, would catch this.
+- **If two bundles grant a feature, is it enough to meet one's requirements?** It waits for those of both. So with `basic`, `hd_voice` and a bundle that grants `data` and requires `volte`, a new line is held as circular, though `basic` alone could start `data`. Likewise if that bundle requires `data` too, or if the circle runs through a feature that's already on. The alternative repairs these lines, but brings a feature on before what one of its bundles requires.
+- **Must a required allowance be right before what needs it comes on?** It only has to be on. So a hotspot that requires `data_gb` comes on while that's still 0, or one that requires a pool while the line's still in its old family's. The alternative is to adjust such an allowance first.
+- **Does a blank amount in the network's export mean unlimited?** It's taken so, and setting the bought amount is then a cut, and usually explained as stray. If it means that no amount was ever set, that's a raise and a half-finished plan change.
+- **Should a name with an invisible character be refused?** It's taken as another name. If a line's active row has a zero-width space in its number, and its ended row doesn't, the line is switched off, and a second one that looks the same is set up. Refusing them would stop the run for a family's name that needs one, as some in Persian do.
 
 ## Rules that must always hold
 1. After the repairs, my line has exactly what I've bought, with my family's allowances.
@@ -27,11 +31,12 @@ The rest are the program's own choices:
 - An ended bundle that's no longer in the catalog is ignored.
 - A line that's held for being in two families still shares its bundles, each with the family on its row.
 - A missing feature waits for its indirect prerequisites even if the feature between them is already on.
+- A leftover relies on what its ended bundles require. A stray feature relies on what any bundle in the catalog that grants it requires, so it may go off early with a feature that it never needed.
 - An unbought feature relies on another indirectly only through features that are on and unbought too.
 - Unbought features that rely on each other go off in the order of their names.
 - An allowance of 0 is a feature that's on.
 - An allowance that the network has on with no amount counts as unlimited, so giving it an amount is a cut. A change of pool is a cut only if the amount falls.
 - The network may repeat a row, but two different settings for a line's feature stop the run.
-- CSV columns may come in any order. Other columns, and spaces around a cell, are ignored.
+- CSV columns may come in any order. Other columns, and spaces around a cell, are ignored. A needed column that's there twice stops the run.
 - Lines are reported in the order of their names, and those that are right are only counted.
 - The repair list is written for programs, so its cells aren't guarded against a spreadsheet's formulas.

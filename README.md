@@ -28,7 +28,8 @@ That saves [this repair list](example/repairs.csv), and prints:
 | 0 | The list is saved, and no line is held. |
 | 1 | The list is saved, and some lines are held for a person. |
 | 2 | An option or an input is wrong. Any earlier list is left as it was, so don't apply it again. |
-| 3 | The list or the report couldn't be written. |
+| 3 | The list or the report couldn't be written, and the message says which. If it was the list, any earlier one is still there, so don't apply it again. |
+| 141 | The list is saved, but the report's reader stopped early, as `head` does. Some lines may be held. |
 
 ## Inputs
 All are UTF-8, and [example/](example) has one of each. Names are matched exactly, so both exports must spell a number the same way. The exports have to be complete, since a missing subscription looks like a stray feature.
@@ -39,7 +40,7 @@ All are UTF-8, and [example/](example) has one of each. Names are matched exactl
 |-|-|
 | `grants` | The switches that it gives. |
 | `allowances` | The amounts that it gives. They add up across a line's purchases. |
-| `requires` | Features that the line must also have bought. They come on before this bundle's features. It may grant some of them itself, and those come first, without waiting for each other. |
+| `requires` | Features that the line must also have bought. They come on before this bundle's features. It may grant some of them itself, and those come on before its other features. They don't wait for each other, but do wait for the rest of what it requires. |
 | `excludes` | Features that the line mustn't have. |
 | `shared` | If `true`, the whole bundle applies to every line of the family, with its requirements and exclusions. |
 
@@ -50,7 +51,7 @@ All are UTF-8, and [example/](example) has one of each. Names are matched exactl
 ## The repair list
 Apply each line's steps in order, and stop that line if one fails. `on` and `adjust` give the new setting, and `adjust` changes it in place.
 
-1. Missing features come on, each after its prerequisites.
+1. Missing features come on, each after its prerequisites. Those are what every active bundle that grants it requires. An allowance only has to be on, and may not have been adjusted yet.
 2. Allowances are adjusted, with raises before cuts.
 3. Features that aren't bought go off, each before those that it relies on.
 
@@ -79,6 +80,7 @@ The proofs are about one line at a time. They start from the catalog, billing's 
 **Proved of any other line's steps** (the same two files, by the rules in src/rules.stet):
 - They leave it with exactly the features that billing's rows pay for, with the right amounts and pool.
 - No step switches off a feature that's paid for, or touches one that's already right.
+- Each step finds its feature as it expects, and takes it straight to its final setting.
 - No step switches a feature on before its prerequisites, however indirect, or while an unbought feature is in its way, by either rule above.
 - An old feature stays on until all that's bought is on and adjusted, unless it's in a new one's way or relies on a feature that is. Then it goes off just before the new one comes on, once no missing feature can come on freely.
 - Allowances are adjusted after all the new features are on, with raises before cuts.
@@ -92,6 +94,7 @@ The proofs are about one line at a time. They start from the catalog, billing's 
 - the words that explain a step or a hold, and the names in them
 - the order among steps that the rules above leave open, such as for features that rely on each other
 - saving the list whole or not at all
+- that it stays quick with a catalog of 10,000 bundles, or a line with 500 add-ons
 - that the command finishes without a crash, since the proofs only cover runs that do.
 
 One test makes up small worlds, applies the written list, and compares each step, each cause and the report with a separate model.
