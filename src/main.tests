@@ -113,3 +113,39 @@ test "damaged input causes no panic" (file: u8, position: u16, new_byte: u8?) {
   live = network.parse(texts[2]) catch _ { return }
   expect audit.run(billed, live).report.ends_with(" held\n")
 }
+
+// Line 555-0301 has moved from basic to plus, and the network is right.
+const cut_billing = "line,family,bundle,status\n555-0301,,basic,ended\n"
+const whole_billing = cut_billing + "555-0301,,plus,active\n"
+const plus_network = """
+  line,feature,amount,pool
+  555-0301,sms,,
+  555-0301,data,,
+  555-0301,hotspot,,
+  555-0301,roaming,,
+  555-0301,data_gb,10,
+  """
+
+fn run_on(billed: Str, live: Str, counts: Str = "") -> CommandResult {
+  write_file("billing", billed)
+  write_file("network", live)
+  run_command("{command} {counts}")
+}
+
+// The run printed no report, and left the earlier list as it was.
+fn expect_stopped(result: CommandResult, message: Str) {
+  expect result == CommandResult { exit_code: 2, stderr: "linecheck: {message}\n" }
+  expect read_file("repairs") == "an earlier list"
+}
+
+test "an export with too few rows, or too many, stops the run" with scenarios {
+  (billed, counts, message) = each(
+    (cut_billing, "--billing-rows 2", "billing: expected 2 rows, found 1"),
+    (whole_billing, "--billing-rows 1 --network-rows 5", "billing: expected 1 row, found 2"),
+    (whole_billing, "--network-rows 6", "network: expected 6 rows, found 5"),
+    (whole_billing, "--network-rows 0", "network: expected 0 rows, found 5"),
+    (whole_billing, "--billing-rows 1200", "billing: expected 1200 rows, found 2"),
+  )
+
+  with_example(() => expect_stopped(run_on(billed, plus_network, counts), message))
+}
