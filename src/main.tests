@@ -1,4 +1,5 @@
 // These tests run the real main on a simulated machine.
+import random { Rng }
 import server/scenarios {
   CommandResult, check_all_or_nothing, check_concurrent, read_file, run_command, start_command,
   write_file,
@@ -148,4 +149,67 @@ test "an export with too few rows, or too many, stops the run" with scenarios {
   )
 
   with_example(() => expect_stopped(run_on(billed, plus_network, counts), message))
+}
+
+// Picks rows from an example, so some are repeats. Each gains a note, which may span lines, and
+// may follow an empty line.
+fn random_rows(edit rng: Rng, example: Str) -> List<Text> {
+  rows = example.lines()[1..]
+  List.filled_by(rng.below(6), _ => {
+    note = ["", "x", "\"moved,\n\nsee letter\""][rng.below(3)]
+    "\n".repeat(rng.below(2)) + "{note},{rows[rng.below(rows.size)]}"
+  })
+}
+
+fn export_of(edit rng: Rng, example: Str, rows: [Text]) -> Text {
+  text = (["note,{example.lines()[0]}"] + rows).join("\n") + "\n".repeat(rng.below(3))
+  text.replace("\n", ["\n", "\r\n"][rng.below(2)])
+}
+
+test "a right count changes nothing, and any other stops the run" (seed: u64) with scenarios {
+  var rng = random.new(seed)
+  billing_rows = random_rows(edit rng, fixtures.billing_file)
+  network_rows = random_rows(edit rng, fixtures.network_file)
+  billed = export_of(edit rng, fixtures.billing_file, billing_rows)
+  live = export_of(edit rng, fixtures.network_file, network_rows)
+  counts = [("billing", billing_rows.size), ("network", network_rows.size)]
+  right = counts.map(((file, count)) => "--{file}-rows {count}")
+
+  with_example(() => {
+    for at, (file, found) in counts {
+      for expected in max(found - 1, 0)..=found + 1 {
+        if expected == found { continue }
+        other = ["", right[1 - at]][rng.below(2)]
+        expect_stopped(
+          run_on(billed, live, "--{file}-rows {expected} {other}"),
+          "{file}: expected {expected.with_noun("row", "rows")}, found {found}",
+        )
+      }
+    }
+
+    uncounted = (run_on(billed, live), read_file("repairs"))
+    expect uncounted.0.exit_code <= 1
+    for options in right + [right.join(" ")] {
+      write_file("repairs", "an earlier list")
+      expect (run_on(billed, live, options), read_file("repairs")) == uncounted
+    }
+  })
+}
+
+test "with both counts, a cut anywhere before the last cell stops the run" with scenarios {
+  counts = "--billing-rows 2 --network-rows 5"
+  with_example(() => {
+    for (file, whole) in [("billing", whole_billing), ("network", plus_network)] {
+      expect run_on(whole_billing, plus_network, counts)
+        == CommandResult { stdout: "1 line: 1 right, 0 to repair in 0 steps, 0 held\n" }
+      write_file("repairs", "an earlier list")
+      for size in 0..=whole.cut_last(',').0.size {
+        write_file(file, whole.first_bytes(size))
+        result = run_command("{command} {counts}")
+        expect result.exit_code == 2 and result.stdout == ""
+        expect result.stderr.starts_with("linecheck: {file}: ")
+        expect read_file("repairs") == "an earlier list"
+      }
+    }
+  })
 }
