@@ -4,7 +4,8 @@ Compares what phone customers have bought with what the network has switched on.
 
     stet release -o out/linecheck
     out/linecheck --catalog example/catalog.json --billing example/billing.csv \
-      --network example/network.csv --repairs repairs.csv
+      --network example/network.csv --repairs repairs.csv \
+      --billing-rows 13 --network-rows 20
 
 That saves [this repair list](example/repairs.csv), and prints:
 
@@ -27,7 +28,7 @@ That saves [this repair list](example/repairs.csv), and prints:
 |-|-|
 | 0 | The list is saved, and no line is held. |
 | 1 | The list is saved, and some lines are held for a person. |
-| 2 | An option or an input is wrong. Any earlier list is left as it was, so don't apply it again. |
+| 2 | An option or an input is wrong, and there's no report. Any earlier list is left as it was, so don't apply it again. |
 | 3 | The list or the report couldn't be written, and the message says which. If it was the list, any earlier one is still there, so don't apply it again. |
 | 141 | The list is saved, but the report's reader stopped early, as `head` does. Some lines may be held. |
 
@@ -47,6 +48,17 @@ All are UTF-8, and [example/](example) has one of each. Names are matched exactl
 **Billing** is CSV with `line,family,bundle,status`, and a row for each subscription. The status is `active` or `ended`. A line is in the family that its active rows name, if any. Ended rows grant nothing, but tell a half-finished plan change from a stray feature.
 
 **The network** is CSV with `line,feature,amount,pool`, and a row for each feature that's on. A switch leaves the last two blank. For a pool, each member's row has the pool's total and the family's name.
+
+### Damaged exports
+**Give both row counts on every run,** with `--billing-rows N` and `--network-rows N`. Each is optional. Take N from the system that wrote the export, since counting the file proves nothing. If the file has fewer rows or more, the run stops with code 2:
+
+    linecheck: billing.csv: expected 2 rows, found 1
+
+Every row after the heading counts once, whether it's active, ended or a repeat, and even if a quoted cell has a line break. Empty lines don't count.
+
+Some damage still gets through:
+- Without a count, a cut between rows goes unseen. A paying customer's line is switched off if only its ended rows are left.
+- A count can't see a cut inside the last row's last cell.
 
 ## The repair list
 Apply each line's steps in order, and stop that line if one fails. `on` and `adjust` give the new setting, and `adjust` changes it in place.

@@ -3,7 +3,7 @@ part proofs/billing
 
 import ./account { Account, Purchase }
 import ./catalog { Catalog }
-import ./csv_rows
+import ./csv_rows { RowCount }
 import ./subscription {
   Status, Subscription, applies, has_active_purchases, has_ended_purchases, has_doubtful_member,
   has_joined, has_lapsed, is_doubtful, is_in_doubt, is_member, is_shared_bundle,
@@ -190,9 +190,9 @@ pub fn Billing.new(rows: [Subscription], catalog: Catalog) -> Billing {
   }
 }
 
-pub fn parse(text: Str, catalog: Catalog) -> Billing {
+pub fn parse(text: Str, catalog: Catalog, expected_rows: RowCount? = none) -> Billing {
   var rows = List<Subscription>()
-  csv_rows.each_row<Subscription>(text, (row, _) => rows.push(row))
+  csv_rows.each_row<Subscription>(text, expected_rows, (row, _) => rows.push(row))
   Billing(rows, catalog)
 }
 

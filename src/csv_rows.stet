@@ -7,6 +7,17 @@ pub MissingColumn is Shown {
   fn text(self) -> Text { "the header has no column named {@name}" }
 }
 
+// How many rows an export has after its header, as told by the system that wrote it.
+pub type RowCount = Int where it >= 0, "must be a whole number from 0 up"
+
+pub data WrongRowCount { expected: RowCount, found: Int }
+
+pub WrongRowCount is Shown {
+  fn text(self) -> Text {
+    "expected {@expected} {if @expected == 1 { "row" } else { "rows" }}, found {@found}"
+  }
+}
+
 // Other columns may share a name, but each of the row's own has to be there just once.
 fn check_header(names: [Text], needed: [Text], file_line: Size) {
   for name in needed {
@@ -18,18 +29,26 @@ fn check_header(names: [Text], needed: [Text], file_line: Size) {
   }
 }
 
-// Passes each row to `handle`, with its line number in the file.
-pub fn each_row<Row: csv.Csv + Owned, E>(text: Str, handle: fn(Row, Int) fails E) {
+// Passes each row to `handle`, with its line number in the file. The count is only checked at
+// the end, so nothing may be done about the rows until this has returned.
+pub fn each_row<Row: csv.Csv + Owned, E>(
+  text: Str,
+  expected_rows: RowCount?,
+  handle: fn(Row, Int) fails E,
+) {
   var reader = csv.named_line_reader_with(csv.Options {
     leniency: csv.Leniency { trim_around_quotes: true },
     header_rules: csv.HeaderRules { duplicate_names: :first },
     max_row_bytes: Size.max_items(),
   })
 
-  var has_header = false
+  var has_header = false, found = 0
   for line in text.lines() {
     match reader.add_line(line) {
-      :row => handle(reader.decode<Row>(csv.RecordOptions { trim_cells: true }), reader.line)
+      :row => {
+        handle(reader.decode<Row>(csv.RecordOptions { trim_cells: true }), reader.line)
+        found += 1
+      }
       :invalid(kind) => fail csv.ParseError { line: reader.error_line(), kind }
       :need_input => if not has_header and not reader.names.is_empty() {
         check_header(reader.names, csv.column_names<Row>(), reader.line)
@@ -42,4 +61,8 @@ pub fn each_row<Row: csv.Csv + Owned, E>(text: Str, handle: fn(Row, Int) fails E
 
   // Without this, an export that failed and left an empty file would pass for one with no rows.
   if not has_header { check_header([], csv.column_names<Row>(), 1) }
+
+  if expected_rows is some(expected) and found != expected {
+    fail WrongRowCount { expected, found }
+  }
 }

@@ -5,17 +5,22 @@ import system
 import ./audit { Audit }
 import ./billing
 import ./catalog
+import ./csv_rows { RowCount }
 import ./network
 
 // Compares what customers have bought with what the network has switched on, and lists the repairs.
 data Options {
-  catalog: cli.File,  // the features and bundles, as JSON
-  billing: cli.File,  // subscriptions, as CSV: line,family,bundle,status
-  network: cli.File,  // live settings, as CSV: line,feature,amount,pool
-  repairs: cli.File,  // where to save the ordered repair list, as CSV
+  catalog: cli.File,        // the features and bundles, as JSON
+  billing: cli.File,        // subscriptions, as CSV: line,family,bundle,status
+  network: cli.File,        // live settings, as CSV: line,feature,amount,pool
+  repairs: cli.File,        // where to save the ordered repair list, as CSV
+  billing_rows: RowCount?,  // stop unless billing's export has N rows after its heading
+  network_rows: RowCount?,  // stop unless the network's export has N rows after its heading
 }
 
-Options is cli.Cli
+Options is cli.Cli {
+  billing_rows as "--billing-rows N", network_rows as "--network-rows N"
+}
 
 type Failure = bad_input(Text) | lost_output(Text)
 
@@ -37,9 +42,15 @@ fn audit_files(options: Options) -> Audit {
   catalog_text = read_input(options.catalog, options.repairs)
   offers = catalog.parse(catalog_text) catch e { fail invalid(options.catalog, "{e}") }
   billing_text = read_input(options.billing, options.repairs)
-  billed = billing.parse(billing_text, offers) catch e { fail invalid(options.billing, "{e}") }
+  billed = billing.parse(billing_text, offers, options.billing_rows) catch e {
+    fail invalid(options.billing, "{e}")
+  }
+
   network_text = read_input(options.network, options.repairs)
-  live = network.parse(network_text) catch e { fail invalid(options.network, "{e}") }
+  live = network.parse(network_text, options.network_rows) catch e {
+    fail invalid(options.network, "{e}")
+  }
+
   audit.run(billed, live)
 }
 

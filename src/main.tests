@@ -151,6 +151,70 @@ test "an export with too few rows, or too many, stops the run" with scenarios {
   with_example(() => expect_stopped(run_on(billed, plus_network, counts), message))
 }
 
+test "a count has to be a whole number from 0 up" with scenarios {
+  option = each("--billing-rows", "--network-rows")
+  with_example(() => {
+    expect run_command("--help").stdout.contains("{option} N")
+    for value in ["-1", "1.5", "1e1", "1,000", "two", "''", ""] {
+      result = run_command("{command} {option} {value}")
+      expect result.exit_code == 2 and result.stdout == "" and result.stderr.contains(option)
+      expect read_file("repairs") == "an earlier list"
+    }
+  })
+}
+
+test "repeats count, empty lines don't, and a row may span lines" with scenarios {
+  family = "حسن\u{200c}زاده"
+  billed = """
+    line,family,bundle,status,note
+    +1 555-0302,{family},plus,ended,"moved,
+    see letter"
+
+    +1 555-0302,{family},basic,active,
+    +1 555-0302,{family},family_20,active,
+
+
+    """
+  live = """
+    line,feature,amount,pool
+    +1 555-0302,sms,,
+    +1 555-0302,sms,,
+    +1 555-0302,data,,
+    +1 555-0302,data_gb,2,
+    """
+  with_example(() => {
+    expect run_on(billed, live, "--billing-rows 3 --network-rows 4") == CommandResult {
+      stdout: "+1 555-0302: to repair\n"
+        + "  1. switch on family_gb at 20 in pool {family} "
+        + "(half-finished plan change: bought with family_20)\n"
+        + "1 line: 0 right, 1 to repair in 1 step, 0 held\n",
+    }
+  })
+}
+
+test "with the right counts, a line that has really ended is switched off" with scenarios {
+  billed = "line,family,bundle,status\n555-0303,,classic_voice,ended\n"
+  live = "line,feature,amount,pool\n555-0303,voice_3g,,\n"
+  with_example(() => {
+    expect run_on(billed, live, "--billing-rows 1 --network-rows 1") == CommandResult {
+      stdout: "555-0303: to repair\n"
+        + "  1. switch off voice_3g (half-finished plan change: left over from classic_voice)\n"
+        + "1 line: 0 right, 1 to repair in 1 step, 0 held\n",
+    }
+  })
+}
+
+test "a count of 0 is right for an export that has only its heading" with scenarios {
+  with_example(() => {
+    expect run_on("line,family,bundle,status\n", plus_network, "--billing-rows 0 --network-rows 5")
+      == CommandResult {
+        exit_code: 1,
+        stdout: "555-0301: held for a person\n  billing has no record of this line\n"
+          + "1 line: 0 right, 0 to repair in 0 steps, 1 held\n",
+      }
+  })
+}
+
 // Picks rows from an example, so some are repeats. Each gains a note, which may span lines, and
 // may follow an empty line.
 fn random_rows(edit rng: Rng, example: Str) -> List<Text> {

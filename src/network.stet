@@ -1,6 +1,6 @@
 // What the network has switched on.
 import csv
-import ./csv_rows
+import ./csv_rows { RowCount }
 import ./names { Name }
 
 // How a feature is set while it's on. A switch has no amount, and `pool` names the family that
@@ -30,9 +30,9 @@ pub SetTwice is Shown {
 }
 
 // Returns the settings of each line.
-pub fn parse(text: Str) -> Map<Text, Settings> {
+pub fn parse(text: Str, expected_rows: RowCount? = none) -> Map<Text, Settings> {
   var lines = Map<Text, Settings>()
-  csv_rows.each_row<Row>(text, (row, file_line) => {
+  csv_rows.each_row<Row>(text, expected_rows, (row, file_line) => {
     setting = Setting { amount: row.amount, pool: row.pool }
     edit settings = lines.get_or_insert(row.line, Map())
     if settings.get_or_insert(row.feature, setting) != setting {

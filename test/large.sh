@@ -16,9 +16,12 @@ awk -v lines="$lines" 'BEGIN {
   }
 }'
 
+rows_in() { echo $(($(wc -l < "$1") - 1)); }
+
 expect_summary() {
   "$PROGRAM" --catalog "$(dirname "$0")/../example/catalog.json" --billing billing.csv \
-    --network "$1" --repairs repairs.csv > report.txt
+    --network "$1" --repairs repairs.csv \
+    --billing-rows "$(rows_in billing.csv)" --network-rows "$(rows_in "$1")" > report.txt
   summary=$(tail -n 1 report.txt | tr -d ,)
   test "$summary" = "$2" || { echo "expected '$2', but got '$summary'"; exit 1; }
 }

@@ -5,7 +5,8 @@ example=$(dirname "$0")/../example
 
 code=0
 "$PROGRAM" --catalog "$example/catalog.json" --billing "$example/billing.csv" \
-  --network "$example/network.csv" --repairs repairs.csv > report.txt || code=$?
+  --network "$example/network.csv" --repairs repairs.csv \
+  --billing-rows 13 --network-rows 20 > report.txt || code=$?
 diff "$example/report.txt" report.txt
 diff "$example/repairs.csv" repairs.csv
 test "$code" = 1
