@@ -277,3 +277,20 @@ test "with both counts, a cut anywhere before the last cell stops the run" with 
     }
   })
 }
+
+test "a number that only looks the same stops the run" with scenarios {
+  (billed, live, message) = each(
+    (
+      cut_billing + "555-0301\u{200b},,plus,active\n",
+      plus_network,
+      "billing: line 3: a line's name has U+200B, which isn't printable ASCII",
+    ),
+    (
+      whole_billing,
+      plus_network.replace("555-0301,hotspot", "555\u{2011}0301,hotspot"),
+      "network: line 4: a line's name has U+2011, which isn't printable ASCII",
+    ),
+  )
+
+  with_example(() => expect_stopped(run_on(billed, live), message))
+}
