@@ -3,6 +3,7 @@ import csv
 import ./billing { Billing }
 import ./decision { decide }
 import ./explanation { Explanation, explain }
+import ./names { LineName }
 import ./network { Settings }
 import ./steps { Step, setting_after }
 import ./subscription { is_as_billed, is_in_doubt, is_paid_for }
@@ -98,7 +99,7 @@ type Action = on | adjust | off
 // A row of the repair list. `amount` and `pool` are the feature's new setting.
 data Row {
   step: Int,
-  line: Text,
+  line: LineName,
   action: Action,
   feature: Text,
   amount: i128?,

@@ -294,3 +294,30 @@ test "a number that only looks the same stops the run" with scenarios {
 
   with_example(() => expect_stopped(run_on(billed, live), message))
 }
+
+// Puts the character into a line's name in the last row of one export, and expects it to be named.
+fn expect_refused_in_name(char: Char, position: u8) {
+  at = Int(position) % 9
+  name = "555-0301".first_bytes(at) + "{char}" + "555-0301".last_bytes(8 - at)
+  code = Int(char).hex(4).upper_ascii()
+  reason = "a line's name has U+{code}, which isn't printable ASCII"
+  expect_stopped(
+    run_on(whole_billing + "\n\"{name}\",,travel,active\n", plus_network),
+    "billing: line 5: {reason}",
+  )
+  expect_stopped(
+    run_on(whole_billing, plus_network + "\n\"{name}\",fax,,\n"),
+    "network: line 7: {reason}",
+  )
+}
+
+test "any character beyond ~ is refused, anywhere in a line's name" (char: Char, position: u8)
+    with scenarios {
+  if char > '~' { with_example(() => expect_refused_in_name(char, position)) }
+}
+
+test "so are control characters, and those at the edges of each size" with scenarios {
+  char: Char =
+    each('\u{0}', '\t', '\n', '\u{1f}', '\u{7f}', '\u{80}', '\u{a0}', '\u{feff}', '\u{10ffff}')
+  with_example(() => expect_refused_in_name(char, 3))
+}

@@ -10,5 +10,8 @@ pub fn is_name(text: Str) -> Bool {
     and not text.chars.any(char => char.is_unsafe_to_print() or char is '\t' | '\n')
 }
 
+// Outside printable ASCII, two names can look the same, and one line would be taken for two.
+pub type LineName = Name where it.bytes.all(byte => byte is ' '..='~')
+
 expect is_name(each("voice", "+44 7700 900001", "Müller, A"))
 expect not is_name(each("", " ", "voice ", "\u{a0}voice", "a\nb", "a\rb", "a\tb", "a\u{1b}[2J"))
