@@ -4,7 +4,6 @@
 - **If two bundles grant a feature, is it enough to meet one's requirements?** It waits for those of both. So with `basic`, `hd_voice` and a bundle that grants `data` and requires `volte`, a new line is held as circular, though `basic` alone could start `data`. Likewise if that bundle requires `data` too, or if the circle runs through a feature that's already on. The alternative repairs these lines, but brings a feature on before what one of its bundles requires.
 - **Must a required allowance be right before what needs it comes on?** It only has to be on. So a hotspot that requires `data_gb` comes on while that's still 0, or one that requires a pool while the line's still in its old family's. The alternative is to adjust such an allowance first.
 - **Does a blank amount in the network's export mean unlimited?** It's taken so, and setting the bought amount is then a cut, and usually explained as stray. If it means that no amount was ever set, that's a raise and a half-finished plan change.
-- **Should a name with an invisible character be refused?** It's taken as another name. If a line's active row has a zero-width space in its number, and its ended row doesn't, the line is switched off, and a second one that looks the same is set up. Refusing them would stop the run for a family's name that needs one, as some in Persian do.
 
 ## Rules that must always hold
 1. After the repairs, my line has exactly what I've bought, with my family's allowances.
@@ -15,6 +14,7 @@
 6. My old service stays up until the new one is on, unless an exclusion forces it, or something that it relies on, off first.
 7. If I give an export's row count and the file has any other number of rows, no repair list is written.
 8. Giving the right counts changes nothing in the report, the list or the exit code.
+9. No step is ever for a line whose name has a character outside printable ASCII.
 
 ## Other rules
 The owner has decided these:
@@ -38,7 +38,8 @@ The rest are the program's own choices:
 - An allowance of 0 is a feature that's on.
 - An allowance that the network has on with no amount counts as unlimited, so giving it an amount is a cut. A change of pool is a cut only if the amount falls.
 - The network may repeat a row, but two different settings for a line's feature stop the run.
-- CSV columns may come in any order. Other columns, and spaces around a cell, are ignored. A needed column that's there twice stops the run.
+- CSV columns may come in any order. Other columns, and spaces and tabs around a cell, are ignored, even around a line's name. A needed column that's there twice stops the run.
 - The message about a wrong row count gives its numbers without commas, as the option takes them.
+- A message about a row that spans several lines of the file gives the first of them.
 - Lines are reported in the order of their names, and those that are right are only counted.
 - The repair list is written for programs, so its cells aren't guarded against a spreadsheet's formulas.

@@ -56,9 +56,14 @@ All are UTF-8, and [example/](example) has one of each. Names are matched exactl
 
 Every row after the heading counts once, whether it's active, ended or a repeat, and even if a quoted cell has a line break. Empty lines don't count.
 
+A line's name, in either export, may hold only the ASCII characters from space to `~`. Any other, such as a zero-width space, could make one line look like two, so it stops the run with code 2:
+
+    linecheck: billing.csv: line 3: a line's name has U+200B, which isn't printable ASCII
+
 Some damage still gets through:
 - Without a count, a cut between rows goes unseen. A paying customer's line is switched off if only its ended rows are left.
 - A count can't see a cut inside the last row's last cell.
+- Names of families, bundles and features needn't be ASCII, so a lookalike family name is still another family.
 
 ## The repair list
 Apply each line's steps in order, and stop that line if one fails. `on` and `adjust` give the new setting, and `adjust` changes it in place.

@@ -19,7 +19,7 @@ spec fn Finding.steps(self) -> [Step] {
 }
 
 // The claims here start from billing's rows, and join what's proved of billing and of the decision.
-fn examine(billing: Billing, line: Text, live: Settings) -> Finding {
+fn examine(billing: Billing, line: LineName, live: Settings) -> Finding {
   claim if is_in_doubt(billing.catalog, billing.rows, line) { result is :held(_) }
 
   // A line that isn't held ends up with exactly what's billed for it.
@@ -109,7 +109,7 @@ data Row {
 
 Row is csv.Csv
 
-fn Repair.row(self, number: Int, line: Str) -> Row {
+fn Repair.row(self, number: Int, line: LineName) -> Row {
   action: Action = match @step.change {
     :switch_on(_) => :on
     :adjust(_, _) => :adjust
@@ -128,7 +128,7 @@ fn Repair.row(self, number: Int, line: Str) -> Row {
   }
 }
 
-pub fn run(billing: Billing, network: Map<Text, Settings>) -> Audit {
+pub fn run(billing: Billing, network: Map<LineName, Settings>) -> Audit {
   var lines = (billing.lines() + network.keys()).sorted()
   lines.dedup()
 

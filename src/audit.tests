@@ -110,3 +110,19 @@ test "a bundle that the line never had doesn't count for granting the new featur
     1 line: 0 right, 1 to repair in 2 steps, 0 held
     """
 }
+
+test "a line's name may have any printable ASCII, and other names needn't be ASCII" {
+  var line = "<"
+  for byte in 0x20..=0x7e { line.push_char(Char(u8(byte))) }
+  cell = "\"{line.replace("\"", "\"\"")}\""
+  offers = catalog.parse(
+    `{"features": {"données": "switch"}, "bundles": {"été": {"grants": ["données"]}}}`
+  )
+  audit = run(
+    billing.parse("line,family,bundle,status\n{cell},Müller,été,active\n", offers),
+    network.parse("line,feature,amount,pool\n{cell},télex,,\n"),
+  )
+
+  expect audit.repair_list.lines()[1..]
+    == ["1,{cell},on,données,,,plan_change", "2,{cell},off,télex,,,stray"]
+}

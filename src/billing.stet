@@ -4,6 +4,7 @@ part proofs/billing
 import ./account { Account, Purchase }
 import ./catalog { Catalog }
 import ./csv_rows { RowCount }
+import ./names { LineName }
 import ./subscription {
   Status, Subscription, applies, has_active_purchases, has_ended_purchases, has_doubtful_member,
   has_joined, has_lapsed, is_doubtful, is_in_doubt, is_member, is_shared_bundle,
@@ -28,7 +29,7 @@ pub Doubt is Shown {
   }
 }
 
-type ByLine = Map<Text, List<Subscription>>
+type ByLine = Map<LineName, List<Subscription>>
 
 spec fn is_grouped(rows: [Subscription], by_line: ByLine) -> Bool {
   (every row in rows { by_line.has(row.line) })
@@ -179,7 +180,7 @@ fn gather_doubts(by_line: ByLine, catalog: Catalog) -> Map<Text, Doubt> {
 pub fn Billing.new(rows: [Subscription], catalog: Catalog) -> Billing {
   claim identical(result.rows, rows) and identical(result.catalog, catalog)
 
-  by_line = rows.group_by(row => Text(row.line))
+  by_line = rows.group_by(row => row.line)
   family_doubts = gather_doubts(by_line, catalog)
   Billing {
     rows: proof_only(rows),
@@ -196,10 +197,10 @@ pub fn parse(text: Str, catalog: Catalog, expected_rows: RowCount? = none) -> Bi
   Billing(rows, catalog)
 }
 
-pub fn Billing.lines(self) -> List<Text> { @by_line.keys() }
+pub fn Billing.lines(self) -> List<LineName> { @by_line.keys() }
 
 // The family that the line is in. It fails if billing doesn't settle what the line has bought.
-fn Billing.settled_family(self, line: Text) -> Text? {
+fn Billing.settled_family(self, line: LineName) -> Text? {
   claim fails == is_in_doubt(@catalog, @rows, line)
   claim if succeeds {
     every family: Text { (result == family) == is_member(@rows, line, family) }
@@ -222,7 +223,7 @@ fn Billing.settled_family(self, line: Text) -> Text? {
 }
 
 // How many times each bundle is billed for the line, or for its family to share.
-fn Billing.active_counts(self, line: Text, family: Text?) -> Map<Text, Size> {
+fn Billing.active_counts(self, line: LineName, family: Text?) -> Map<Text, Size> {
   proved require not is_in_doubt(@catalog, @rows, line)
   proved require every name: Text { (family == name) == is_member(@rows, line, name) }
 
@@ -283,7 +284,7 @@ fn Billing.ended_shares(self, name: Text, has_left: Bool) -> List<Text> {
 }
 
 // The bundles that once applied to the line.
-fn Billing.ended_bundles(self, line: Text, current: Text?) -> Set<Text> {
+fn Billing.ended_bundles(self, line: LineName, current: Text?) -> Set<Text> {
   proved require every name: Text { (current == name) == is_member(@rows, line, name) }
 
   claim every bundle: Text {
@@ -327,7 +328,7 @@ fn Billing.ended_bundles(self, line: Text, current: Text?) -> Set<Text> {
   ended
 }
 
-fn Billing.active_purchases(self, line: Text, family: Text?) -> List<Purchase> {
+fn Billing.active_purchases(self, line: LineName, family: Text?) -> List<Purchase> {
   proved require not is_in_doubt(@catalog, @rows, line)
   proved require every name: Text { (family == name) == is_member(@rows, line, name) }
 
@@ -353,7 +354,7 @@ fn Billing.active_purchases(self, line: Text, family: Text?) -> List<Purchase> {
 }
 
 // An ended bundle may have been retired from the catalog, and is then left out.
-fn Billing.ended_purchases(self, line: Text, family: Text?) -> List<Purchase> {
+fn Billing.ended_purchases(self, line: LineName, family: Text?) -> List<Purchase> {
   proved require every name: Text { (family == name) == is_member(@rows, line, name) }
 
   claim has_ended_purchases(@catalog, @rows, line, result)
@@ -374,7 +375,7 @@ fn Billing.ended_purchases(self, line: Text, family: Text?) -> List<Purchase> {
 }
 
 // What applies to this line: its own subscriptions, and those that its family shares.
-pub fn Billing.account(self, line: Text) -> Account {
+pub fn Billing.account(self, line: LineName) -> Account {
   claim fails == is_in_doubt(@catalog, @rows, line)
   claim if succeeds {
     every family: Text { (result.family == family) == is_member(@rows, line, family) }

@@ -18,6 +18,28 @@ pub WrongRowCount is Shown {
   }
 }
 
+pub data CharacterInName { file_line: Int, char: Char }
+
+pub CharacterInName is Shown {
+  fn text(self) -> Text {
+    code = Int(@char).hex(4).upper_ascii()
+    "line {@file_line}: a line's name has U+{code}, which isn't printable ASCII"
+  }
+}
+
+data LineCell { line: Text }
+LineCell is csv.Csv
+
+fn decode_row<Row: csv.Csv + Owned>(reader: csv.LineReader) -> Row {
+  options = csv.RecordOptions { trim_cells: true }
+  reader.decode<Row>(options) catch e {
+    // LineName refuses such a name, but can't say which character it was, and it may be invisible.
+    name = reader.decode<LineCell>(options).line
+    char = name.chars.first_where(found => found is not ' '..='~') else fail e
+    fail CharacterInName { file_line: reader.line, char }
+  }
+}
+
 // Other columns may share a name, but each of the row's own has to be there just once.
 fn check_header(names: [Text], needed: [Text], file_line: Size) {
   for name in needed {
@@ -46,7 +68,7 @@ pub fn each_row<Row: csv.Csv + Owned, E>(
   for line in text.lines() {
     match reader.add_line(line) {
       :row => {
-        handle(reader.decode<Row>(csv.RecordOptions { trim_cells: true }), reader.line)
+        handle(decode_row<Row>(reader), reader.line)
         found += 1
       }
       :invalid(kind) => fail csv.ParseError { line: reader.error_line(), kind }

@@ -321,3 +321,13 @@ test "so are control characters, and those at the edges of each size" with scena
     each('\u{0}', '\t', '\n', '\u{1f}', '\u{7f}', '\u{80}', '\u{a0}', '\u{feff}', '\u{10ffff}')
   with_example(() => expect_refused_in_name(char, 3))
 }
+
+test "the message gives the first such character, and the row's line in the file" with scenarios {
+  billed = "note, line ,family,bundle,status\n\"a\nb\",1,,plus,ended\né,\t1\u{2011}2\u{200b} ,,plus,active\n"
+  with_example(
+    () => expect_stopped(
+      run_on(billed, plus_network),
+      "billing: line 4: a line's name has U+2011, which isn't printable ASCII",
+    )
+  )
+}

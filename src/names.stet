@@ -11,7 +11,7 @@ pub fn is_name(text: Str) -> Bool {
 }
 
 // Outside printable ASCII, two names can look the same, and one line would be taken for two.
-pub type LineName = Name where it.bytes.all(byte => byte is ' '..='~')
+pub type LineName = Name where it.bytes.all(byte => byte is ' '..='~'), "must be printable ASCII"
 
 expect is_name(each("voice", "+44 7700 900001", "Müller, A"))
 expect not is_name(each("", " ", "voice ", "\u{a0}voice", "a\nb", "a\rb", "a\tb", "a\u{1b}[2J"))

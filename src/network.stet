@@ -1,7 +1,7 @@
 // What the network has switched on.
 import csv
 import ./csv_rows { RowCount }
-import ./names { Name }
+import ./names { LineName, Name }
 
 // How a feature is set while it's on. A switch has no amount, and `pool` names the family that
 // shares the amount. The amount is wide enough for a total of the catalog's allowances.
@@ -18,7 +18,7 @@ pub Setting is Shown {
 }
 
 type Amount = i128 where it >= 0
-data Row { line: Name, feature: Name, amount: Amount?, pool: Name? }
+data Row { line: LineName, feature: Name, amount: Amount?, pool: Name? }
 Row is csv.Csv
 
 pub data SetTwice { file_line: Int, line: Text, feature: Text }
@@ -30,8 +30,8 @@ pub SetTwice is Shown {
 }
 
 // Returns the settings of each line.
-pub fn parse(text: Str, expected_rows: RowCount? = none) -> Map<Text, Settings> {
-  var lines = Map<Text, Settings>()
+pub fn parse(text: Str, expected_rows: RowCount? = none) -> Map<LineName, Settings> {
+  var lines = Map<LineName, Settings>()
   csv_rows.each_row<Row>(text, expected_rows, (row, file_line) => {
     setting = Setting { amount: row.amount, pool: row.pool }
     edit settings = lines.get_or_insert(row.line, Map())

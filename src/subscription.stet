@@ -5,11 +5,11 @@ part proofs/subscription
 import csv
 import ./account { Account, Purchase }
 import ./catalog { Catalog }
-import ./names { Name }
+import ./names { LineName, Name }
 import ./network { Setting }
 
 pub type Status = active | ended
-pub data Subscription { line: Name, family: Name?, bundle: Name, status: Status }
+pub data Subscription { line: LineName, family: Name?, bundle: Name, status: Status }
 pub Subscription is csv.Csv
 
 pub spec fn is_member(rows: [Subscription], line: Text, family: Text) -> Bool {
