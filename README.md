@@ -85,7 +85,11 @@ A line is held, and gets no steps, if:
 - it or a member of its family pays for a bundle that isn't in the catalog, or for a shared bundle on a row that names no family.
 
 ## What's proved, and what's tested
-The proofs are about one line at a time. They start from the catalog, billing's rows and the line's live settings, once those have been read. They end at the line's steps, each with its cause, or at its being held.
+**Proved of the row counts** (src/main.stet and src/csv_rows.stet): if you give an export's count, no list is saved unless exactly that many rows were read from it.
+
+**Checked as each row is read:** a line's name is printable ASCII. The repair list's rows have a type that takes no other name (src/names.stet).
+
+The other proofs are about one line at a time. They start from the catalog, billing's rows and the line's live settings, once those have been read. They end at the line's steps, each with its cause, or at its being held.
 
 **Proved of what a line has bought** (src/billing.stet, by the rules in src/subscription.stet):
 - It has its own active subscriptions and the shared ones of its family, and no others. Each row counts once, whoever pays.
@@ -107,6 +111,8 @@ The proofs are about one line at a time. They start from the catalog, billing's 
 
 **Only tested:**
 - reading the three files, and refusing a catalog that makes no sense
+- what counts as a row, and that the right counts change nothing
+- the messages about a wrong count or a character in a name, and that no report is printed with them
 - going through every line, and writing its steps into the report and the repair list, with the totals and the exit code
 - the words that explain a step or a hold, and the names in them
 - the order among steps that the rules above leave open, such as for features that rely on each other

@@ -192,6 +192,8 @@ pub fn Billing.new(rows: [Subscription], catalog: Catalog) -> Billing {
 }
 
 pub fn parse(text: Str, catalog: Catalog, expected_rows: RowCount? = none) -> Billing {
+  claim if succeeds and expected_rows is some(expected) { result.rows.size == expected }
+
   var rows = List<Subscription>()
   csv_rows.each_row<Subscription>(text, expected_rows, (row, _) => rows.push(row))
   Billing(rows, catalog)

@@ -58,6 +58,8 @@ pub fn each_row<Row: csv.Csv + Owned, E>(
   expected_rows: RowCount?,
   handle: fn(Row, Int) fails E,
 ) {
+  claim if succeeds and expected_rows is some(expected) { decode_row.calls.size == expected }
+
   var reader = csv.named_line_reader_with(csv.Options {
     leniency: csv.Leniency { trim_around_quotes: true },
     header_rules: csv.HeaderRules { duplicate_names: :first },
@@ -66,6 +68,8 @@ pub fn each_row<Row: csv.Csv + Owned, E>(
 
   var has_header = false, found = 0
   for line in text.lines() {
+    invariant found == decode_row.calls.size
+
     match reader.add_line(line) {
       :row => {
         handle(decode_row<Row>(reader), reader.line)

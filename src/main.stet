@@ -66,6 +66,14 @@ fn deliver(found: Audit, repairs: cli.File) {
 }
 
 fn run(options: Options) -> u8 {
+  // Nothing is saved or printed until each export has been read, and has met its own count.
+  claim before deliver(_, _) {
+    billing.parse(expected_rows: options.billing_rows) returned _
+      and network.parse(expected_rows: options.network_rows) returned _
+  }
+
+  claim never uses files except [io.is_same_file, io.read_text, deliver]
+
   found = audit_files(options)
   deliver(found, options.repairs)
   if found.held_lines > 0 { 1 } else { 0 }

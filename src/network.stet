@@ -31,6 +31,10 @@ pub SetTwice is Shown {
 
 // Returns the settings of each line.
 pub fn parse(text: Str, expected_rows: RowCount? = none) -> Map<LineName, Settings> {
+  claim if succeeds and expected_rows is some(expected) {
+    csv_rows.decode_row.calls.size == expected
+  }
+
   var lines = Map<LineName, Settings>()
   csv_rows.each_row<Row>(text, expected_rows, (row, file_line) => {
     setting = Setting { amount: row.amount, pool: row.pool }
