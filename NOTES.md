@@ -1,9 +1,7 @@
 # Notes
 
 ## Open questions
-- **If two bundles grant a feature, is it enough to meet one's requirements?** It waits for those of both. So with `basic`, `hd_voice` and a bundle that grants `data` and requires `volte`, a new line is held as circular, though `basic` alone could start `data`. Likewise if that bundle requires `data` too, or if the circle runs through a feature that's already on. The alternative repairs these lines, but brings a feature on before what one of its bundles requires.
-- **Must a required allowance be right before what needs it comes on?** It only has to be on. So a hotspot that requires `data_gb` comes on while that's still 0, or one that requires a pool while the line's still in its old family's. The alternative is to adjust such an allowance first.
-- **Does a blank amount in the network's export mean unlimited?** It's taken so, and setting the bought amount is then a cut, and usually explained as stray. If it means that no amount was ever set, that's a raise and a half-finished plan change.
+None.
 
 ## Rules that must always hold
 1. After the repairs, my line has exactly what I've bought, with my family's allowances.
@@ -24,6 +22,9 @@ The owner has decided these:
 - Billing manages all of the network's features. One that the catalog doesn't list is stray, and is switched off.
 - If a family's payer is held for a contradiction, the others are each judged alone, and keep the shared bundles that are billed.
 - A subscription is `active` or `ended`, and any other status stops the run.
+- A feature that two active bundles grant waits for the requirements of both, and a circle holds the line.
+- A required allowance only has to be on.
+- An allowance that's on with no amount is unlimited, so giving it an amount is a cut.
 
 The rest are the program's own choices:
 - A difference is a half-finished plan change if the customer lacks something that's paid for, or if an ended bundle granted the feature. Any other is stray.
@@ -36,7 +37,7 @@ The rest are the program's own choices:
 - An unbought feature relies on another indirectly only through features that are on and unbought too.
 - Unbought features that rely on each other go off in the order of their names.
 - An allowance of 0 is a feature that's on.
-- An allowance that the network has on with no amount counts as unlimited, so giving it an amount is a cut. A change of pool is a cut only if the amount falls.
+- A change of pool is a cut only if the amount falls.
 - The network may repeat a row, but two different settings for a line's feature stop the run.
 - CSV columns may come in any order. Other columns, and spaces and tabs around a cell, are ignored, even around a line's name. A needed column that's there twice stops the run.
 - The message about a wrong row count gives its numbers without commas, as the option takes them.
