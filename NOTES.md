@@ -4,15 +4,17 @@
 None.
 
 ## Rules that must always hold
-1. After the repairs, my line has exactly what I've bought, with my family's allowances.
+1. If my line is repaired, it ends with exactly what's paid for on the day judged, with my family's allowances.
 2. Nothing is switched on before its prerequisite, while something that it excludes is on, or beside a stray feature that excludes it by README.md's rule.
-3. A feature that any of my active bundles grants is never switched off, even for a moment.
+3. A feature that's paid for on the day judged, by any of my bundles, is never switched off, even for a moment.
 4. What's already right on my line is left alone.
 5. If my purchases contradict each other, a person looks at my line, and no repair touches it.
 6. My old service stays up until the new one is on, unless an exclusion forces it, or something that it relies on, off first.
 7. If I give an export's row count and the file has any other number of rows, no repair list is written.
 8. Giving the right counts changes nothing in the report, the list or the exit code.
 9. No step is ever for a line whose name has a character outside printable ASCII.
+10. No step touches my line while it's suspended or waiting.
+11. With no dates and no suspended rows, the report, the list and the exit code are the same on any day, and with any `--settle`.
 
 ## Other rules
 The owner has decided these:
@@ -21,13 +23,14 @@ The owner has decided these:
 - A bundle that's billed twice is two purchases, so its allowances count twice.
 - Billing manages all of the network's features. One that the catalog doesn't list is stray, and is switched off.
 - If a family's payer is held for a contradiction, the others are each judged alone, and keep the shared bundles that are billed.
-- A subscription is `active` or `ended`, and any other status stops the run.
+- A row's status is `active`, `suspended` or `ended`, and any other stops the run.
+- The day judged comes only from `--as-of`, and never from the clock.
 - A feature that two active bundles grant waits for the requirements of both, and a circle holds the line.
 - A required allowance only has to be on.
 - An allowance that's on with no amount is unlimited, so giving it an amount is a cut.
 
 The rest are the program's own choices:
-- A difference is a half-finished plan change if the customer lacks something that's paid for, or if an ended bundle granted the feature. Any other is stray.
+- A difference is a half-finished plan change if the customer lacks something that's paid for, or if an ended bundle granted the feature. Any other is early or stray.
 - For a line that has left a family, that family's shared bundles count as ended.
 - An ended bundle's exclusions affect the order of the steps, but never hold a line.
 - An ended bundle that's no longer in the catalog is ignored.
@@ -39,8 +42,12 @@ The rest are the program's own choices:
 - An allowance of 0 is a feature that's on.
 - A change of pool is a cut only if the amount falls.
 - The network may repeat a row, but two different settings for a line's feature stop the run.
-- CSV columns may come in any order. Other columns, and spaces and tabs around a cell, are ignored, even around a line's name. A needed column that's there twice stops the run.
+- CSV columns may come in any order. Other columns, and spaces and tabs around a cell, are ignored, even around a line's name. A needed column or a date column that's there twice stops the run.
 - The message about a wrong row count gives its numbers without commas, as the option takes them.
 - A message about a row that spans several lines of the file gives the first of them.
+- Dates run from 0000-01-01 to 9999-12-31. A row that ends on the last of those changes on a day that's reported as 10000-01-01.
+- `--settle 0` needs `--as-of` too. Date columns that are all blank don't.
+- A suspended line is held if its missing features require each other, though it would get no steps anyway.
+- An upcoming bundle that isn't in the catalog makes no step early, but its own line still waits for it.
 - Lines are reported in the order of their names, and those that are right are only counted.
 - The repair list is written for programs, so its cells aren't guarded against a spreadsheet's formulas.
