@@ -1,14 +1,17 @@
 // Billing's subscriptions, and which of them apply to each line.
 part proofs/billing
 
+import time { Date }
 import ./account { Account, Purchase }
+import ./billing_row { BillingRow, InvalidDates, date_columns }
 import ./catalog { Catalog }
 import ./csv_rows { RowCount }
 import ./names { LineName }
 import ./subscription {
-  Status, Subscription, applies, has_active_purchases, has_ended_purchases, has_doubtful_member,
-  has_joined, has_lapsed, is_doubtful, is_in_doubt, is_member, is_shared_bundle,
+  Subscription, applies, has_active_purchases, has_ended_purchases, has_doubtful_member, has_joined,
+  has_lapsed, is_doubtful, is_in_doubt, is_member, is_shared_bundle,
 }
+import ./term { State }
 
 // A reason why billing doesn't settle what a line has bought.
 pub type Doubt =
@@ -46,11 +49,11 @@ spec fn shares(
   row: Subscription,
   family: Text,
   bundle: Text,
-  status: Status,
+  state: State,
 ) -> Bool {
   row.family == family
     and row.bundle == bundle
-    and row.status == status
+    and row.state == state
     and is_shared_bundle(catalog, bundle)
 }
 
@@ -85,7 +88,7 @@ pub type Billing {
 // A line leaves a family when its last subscription there ends.
 fn current_families(subscriptions: [Subscription]) -> List<Text> {
   claim every name: Text {
-    result.has(name) == any row in subscriptions { row.status is :active and row.family == name }
+    result.has(name) == any row in subscriptions { row.state is :active and row.family == name }
   }
 
   claim result.all_distinct(name => name)
@@ -94,10 +97,10 @@ fn current_families(subscriptions: [Subscription]) -> List<Text> {
   for at, subscription in subscriptions {
     invariant every name: Text {
       names.has(name)
-        == any row in subscriptions[..at] { row.status is :active and row.family == name }
+        == any row in subscriptions[..at] { row.state is :active and row.family == name }
     }
 
-    if subscription.status is :active and subscription.family is some(name) { names.add(name) }
+    if subscription.state is :active and subscription.family is some(name) { names.add(name) }
   }
 
   names.keys().sorted()
@@ -110,7 +113,7 @@ fn is_shared(row: Subscription, catalog: Catalog) -> Bool {
 fn doubt_about(row: Subscription, catalog: Catalog) -> Doubt? {
   claim (result is not none) == is_doubtful(catalog, row)
 
-  if row.status is :ended { return none }
+  if row.state is not :active { return none }
   bundle = catalog.bundles.get(row.bundle) else return :unknown_bundle(row.line, row.bundle)
   if bundle.is_shared and row.family is none {
     :shared_without_family(row.line, row.bundle)
@@ -135,9 +138,10 @@ fn gather_families(rows: [Subscription], catalog: Catalog) -> Map<Text, Family> 
     name = row.family else continue
     edit family = families.get_or_insert(name, Family {})
     if not is_shared(row, catalog) { continue }
-    match row.status {
+    match row.state {
       :active => family.active.get_or_insert(row.bundle, 0) += 1
       :ended => family.ended.add(row.bundle)
+      :upcoming(_) => {}
     }
   }
 
@@ -146,7 +150,7 @@ fn gather_families(rows: [Subscription], catalog: Catalog) -> Map<Text, Family> 
 
 spec fn casts_doubt(catalog: Catalog, own: [Subscription], family: Text) -> Bool {
   (any row in own { is_doubtful(catalog, row) })
-    and (any row in own { row.status is :active and row.family == family })
+    and (any row in own { row.state is :active and row.family == family })
 }
 
 // A doubtful purchase may have been meant for the buyer's whole family.
@@ -191,11 +195,19 @@ pub fn Billing.new(rows: [Subscription], catalog: Catalog) -> Billing {
   }
 }
 
-pub fn parse(text: Str, catalog: Catalog, expected_rows: RowCount? = none) -> Billing {
+pub fn parse(
+  text: Str,
+  catalog: Catalog,
+  expected_rows: RowCount? = none,
+  as_of: Date? = none,
+) -> Billing {
   claim if succeeds and expected_rows is some(expected) { result.rows.size == expected }
 
   var rows = List<Subscription>()
-  csv_rows.each_row<Subscription>(text, expected_rows, (row, _) => rows.push(row))
+  csv_rows.each_row<BillingRow>(text, date_columns, expected_rows, (row, file_line) => {
+    rows.push(row.judged(as_of) catch mistake { fail InvalidDates { file_line, mistake } })
+  })
+
   Billing(rows, catalog)
 }
 
@@ -248,7 +260,7 @@ fn Billing.active_counts(self, line: LineName, family: Text?) -> Map<Text, Size>
     }
 
     // A shared one was counted with the family's.
-    if row.status is :active and not is_shared(row, @catalog) {
+    if row.state is :active and not is_shared(row, @catalog) {
       counts.get_or_insert(row.bundle, 0) += 1
     }
   }
@@ -299,14 +311,16 @@ fn Billing.ended_bundles(self, line: LineName, current: Text?) -> Set<Text> {
   var ended = Set<Text>(), joined = Set<Text>()
   for at, row in own {
     invariant every bundle: Text {
-      ended.has(bundle) == any done in own[..at] { done.bundle == bundle and done.status is :ended }
+      ended.has(bundle) == any done in own[..at] { done.bundle == bundle and done.state is :ended }
     }
 
     invariant every name: Text {
-      joined.has(name) == any done in own[..at] { done.family == name }
+      joined.has(name)
+        == any done in own[..at] { done.state is not :upcoming(_) and done.family == name }
     }
 
-    if row.status is :ended { ended.add(row.bundle) }
+    if row.state is :upcoming(_) { continue }
+    if row.state is :ended { ended.add(row.bundle) }
     if row.family is some(name) { joined.add(name) }
   }
 
@@ -316,11 +330,11 @@ fn Billing.ended_bundles(self, line: LineName, current: Text?) -> Set<Text> {
     invariant every bundle: Text {
       ended.has(bundle) == any row in @rows {
         row.bundle == bundle
-          and ((row.status is :ended and row.line == line)
+          and ((row.state is :ended and row.line == line)
             or (row.family is some(done)
               and names[..at].has(done)
               and is_shared_bundle(@catalog, bundle)
-              and (row.status is :ended or current != done)))
+              and (row.state is :ended or (row.state is :active and current != done))))
       }
     }
 

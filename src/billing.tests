@@ -1,10 +1,11 @@
 import csv
+import time { Date }
 import ./fixtures { example_catalog }
 
 // Describes line 1's account, given these rows with spaces between them.
-fn line_1(rows: Str) -> Text {
-  catalog = example_catalog()
-  billing = parse("line,family,bundle,status\n" + rows.replace(" ", "\n"), catalog)
+fn line_1(rows: Str, columns: Str = "line,family,bundle,status") -> Text {
+  text = "{columns}\n" + rows.replace(" ", "\n")
+  billing = parse(text, example_catalog(), as_of: Date.parse("2027-01-08"))
   account = billing.account("1") catch doubt { return "{doubt}" }
   active = account.active.map(purchase => "{purchase.count} {purchase.name}")
   (active + account.ended.map(purchase => "ended {purchase.name}")).join(", ")
@@ -44,6 +45,14 @@ test "a doubtful purchase puts its buyer's whole family in doubt" {
 
 test "a retired bundle, or a stranger's unknown one, raises no doubt" {
   expect line_1("1,lee,basic,active 1,lee,gold,ended 2,kim,gold,active") == "1 basic"
+}
+
+test "an upcoming row is a record of its line, but joins no family and raises no doubt" {
+  upcoming = "1,{each("", "lee", "kim")},{each("plus", "gold", "family_20")},active,2027-01-09"
+  others = "2,lee,family_20,active, 2,lee,family_20,ended,"
+  columns = "line,family,bundle,status,starts"
+  expect line_1("{upcoming} {others}", columns) == ""
+  expect line_1("1,kim,basic,active, {upcoming} {others}", columns) == "1 basic"
 }
 
 test "an unknown status is refused" {

@@ -30,8 +30,8 @@ pub CharacterInName is Shown {
 data LineCell { line: Text }
 LineCell is csv.Csv
 
-fn decode_row<Row: csv.Csv + Owned>(reader: csv.LineReader) -> Row {
-  options = csv.RecordOptions { trim_cells: true }
+fn decode_row<Row: csv.Csv + Owned>(reader: csv.LineReader, optional_columns: [Str]) -> Row {
+  options = csv.RecordOptions { allow_missing: optional_columns, trim_cells: true }
   reader.decode<Row>(options) catch e {
     // LineName refuses such a name, but can't say which character it was, and it may be invisible.
     name = reader.decode<LineCell>(options).line
@@ -40,11 +40,11 @@ fn decode_row<Row: csv.Csv + Owned>(reader: csv.LineReader) -> Row {
   }
 }
 
-// Other columns may share a name, but each of the row's own has to be there just once.
-fn check_header(names: [Text], needed: [Text], file_line: Size) {
-  for name in needed {
+// Other columns may share a name, but each of the row's own can only be there once.
+fn check_header(names: [Text], own: [Text], optional_columns: [Str], file_line: Size) {
+  for name in own {
     count = names.count(heading => heading.trim() == name)
-    if count == 0 { fail MissingColumn { name } }
+    if count == 0 and not optional_columns.has(name) { fail MissingColumn { name } }
     if count > 1 {
       fail csv.ParseError { line: file_line, kind: :duplicate_column }
     }
@@ -55,6 +55,7 @@ fn check_header(names: [Text], needed: [Text], file_line: Size) {
 // the end, so nothing may be done about the rows until this has returned.
 pub fn each_row<Row: csv.Csv + Owned, E>(
   text: Str,
+  optional_columns: [Str],
   expected_rows: RowCount?,
   handle: fn(Row, Int) fails E,
 ) {
@@ -72,12 +73,12 @@ pub fn each_row<Row: csv.Csv + Owned, E>(
 
     match reader.add_line(line) {
       :row => {
-        handle(decode_row<Row>(reader), reader.line)
+        handle(decode_row<Row>(reader, optional_columns), reader.line)
         found += 1
       }
       :invalid(kind) => fail csv.ParseError { line: reader.error_line(), kind }
       :need_input => if not has_header and not reader.names.is_empty() {
-        check_header(reader.names, csv.column_names<Row>(), reader.line)
+        check_header(reader.names, csv.column_names<Row>(), optional_columns, reader.line)
         has_header = true
       }
     }
@@ -86,7 +87,9 @@ pub fn each_row<Row: csv.Csv + Owned, E>(
   if reader.end() is :invalid(kind) { fail csv.ParseError { line: reader.error_line(), kind } }
 
   // Without this, an export that failed and left an empty file would pass for one with no rows.
-  if not has_header { check_header([], csv.column_names<Row>(), 1) }
+  if not has_header {
+    check_header([], csv.column_names<Row>(), optional_columns, 1)
+  }
 
   if expected_rows is some(expected) and found != expected {
     fail WrongRowCount { expected, found }

@@ -2,6 +2,7 @@
 import cli
 import io
 import system
+import time { Date }
 import ./audit { Audit }
 import ./billing
 import ./catalog
@@ -11,15 +12,16 @@ import ./network
 // Compares what customers have bought with what the network has switched on, and lists the repairs.
 data Options {
   catalog: cli.File,        // the features and bundles, as JSON
-  billing: cli.File,        // subscriptions, as CSV: line,family,bundle,status
+  billing: cli.File,        // subscriptions, as CSV: line,family,bundle,status[,starts,ends]
   network: cli.File,        // live settings, as CSV: line,feature,amount,pool
   repairs: cli.File,        // where to save the ordered repair list, as CSV
   billing_rows: RowCount?,  // stop unless billing's export has N rows after its heading
   network_rows: RowCount?,  // stop unless the network's export has N rows after its heading
+  as_of: Date?,             // the day to judge, as YYYY-MM-DD, which is needed if billing has dates
 }
 
 Options is cli.Cli {
-  billing_rows as "--billing-rows N", network_rows as "--network-rows N"
+  billing_rows as "--billing-rows N", network_rows as "--network-rows N", as_of as "--as-of DATE"
 }
 
 type Failure = bad_input(Text) | lost_output(Text)
@@ -42,7 +44,7 @@ fn audit_files(options: Options) -> Audit {
   catalog_text = read_input(options.catalog, options.repairs)
   offers = catalog.parse(catalog_text) catch e { fail invalid(options.catalog, "{e}") }
   billing_text = read_input(options.billing, options.repairs)
-  billed = billing.parse(billing_text, offers, options.billing_rows) catch e {
+  billed = billing.parse(billing_text, offers, options.billing_rows, options.as_of) catch e {
     fail invalid(options.billing, "{e}")
   }
 

@@ -127,10 +127,10 @@ const plus_network = """
   555-0301,data_gb,10,
   """
 
-fn run_on(billed: Str, live: Str, counts: Str = "") -> CommandResult {
+fn run_on(billed: Str, live: Str, options: Str = "") -> CommandResult {
   write_file("billing", billed)
   write_file("network", live)
-  run_command("{command} {counts}")
+  run_command("{command} {options}")
 }
 
 // The run printed no report, and left the earlier list as it was.
@@ -330,4 +330,117 @@ test "the message gives the first such character, and the row's line in the file
       "billing: line 4: a line's name has U+2011, which isn't printable ASCII",
     )
   )
+}
+
+const dated_heading = "line,family,bundle,status,starts,ends\n"
+const on_basic = "sms,, data,, data_gb,2,"
+const on_plus = "sms,, data,, hotspot,, roaming,, data_gb,10,"
+
+// The network's export, from each line's name and its rows with spaces between them.
+fn network_of(lines: [(Str, Str)]) -> Text {
+  rows = lines.flat_map(((line, live)) => live.words().map(row => "{line},{row}\n"))
+  "line,feature,amount,pool\n{rows.join("")}"
+}
+
+// Three customers whose plans change on 2027-02-01.
+fn run_on_plan_changes(options: Str) -> CommandResult {
+  billed = dated_heading + """
+    555-0401,,plus,ended,2026-03-01,2027-01-31
+    555-0401,,basic,active,2027-02-01,
+    555-0402,,basic,active,,2027-01-31
+    555-0402,,plus,active,2027-02-01,9999-12-31
+    555-0403,,basic,active,,
+    555-0403,,no_data,active,2027-02-01,
+    """
+  live = network_of([("555-0401", on_plus), ("555-0402", on_plus), ("555-0403", on_basic)])
+  run_on(billed, live, options)
+}
+
+test "a plan change counts from its first day" with scenarios {
+  report = """
+    555-0401: to repair
+      1. adjust data_gb from 10 to 2 (half-finished plan change: bought with basic, and formerly with plus)
+      2. switch off hotspot (half-finished plan change: left over from plus)
+      3. switch off roaming (half-finished plan change: left over from plus)
+    555-0403: held for a person
+      no_data excludes data, which basic grants
+    3 lines: 1 right, 1 to repair in 3 steps, 1 held
+
+    """
+  with_example(() => {
+    expect run_on_plan_changes("--as-of 2027-02-01")
+      == CommandResult { exit_code: 1, stdout: report }
+  })
+}
+
+test "a date in billing needs --as-of" with scenarios {
+  message = "billing: line 2: this row has a date, so --as-of is needed"
+  with_example(() => {
+    expect_stopped(run_on_plan_changes(""), message)
+    for row in ["1,,plus,active,2027-01-08,", "1,,plus,ended,,2027-01-08"] {
+      expect_stopped(run_on(dated_heading + row, plus_network), message)
+    }
+  })
+}
+
+test "blank dates set no limit, and either column may be missing" with scenarios {
+  (billed, options) = each(
+    (dated_heading + "555-0301,,plus,active, ,\"\"", ""),
+    ("ends,line,family,bundle,status\n 2027-01-08 ,555-0301,,plus,ended", "--as-of 2027-01-08"),
+    ("line,family,bundle,status,starts\n555-0301,,plus,active,2027-01-08", "--as-of 2027-01-08"),
+  )
+
+  with_example(() => {
+    expect run_on(billed, plus_network, options)
+      == CommandResult { stdout: "1 line: 1 right, 0 to repair in 0 steps, 0 held\n" }
+  })
+}
+
+test "a date has to be a real day, written as YYYY-MM-DD" with scenarios {
+  date = each(
+    "2027-02-29",
+    "2100-02-29",
+    "2027-04-31",
+    "2027-13-01",
+    "0000-00-00",
+    "2027-1-8",
+    "20270108",
+    "08/01/2027",
+    "+027-01-08",
+    "10000-01-01",
+    "2027-01-08T00:00:00Z",
+    "2027-01-08 00:00:00",
+  )
+  billed = dated_heading + "555-0441,,basic,active,,\n555-0441,,travel,active,"
+  with_example(() => {
+    for (column, cells) in [("starts", "{date},"), ("ends", ",{date}")] {
+      expect_stopped(
+        run_on(billed + cells, plus_network, "--as-of 2027-01-08"),
+        "billing: line 3: {column} isn't a real day, written as YYYY-MM-DD",
+      )
+    }
+
+    expect_stopped(
+      run_on(whole_billing, plus_network, "--as-of '{date}'"),
+      "--as-of must be a date, such as 2026-01-02 (see --help)",
+    )
+  })
+}
+
+test "a row can't end before it starts" with scenarios {
+  billed = dated_heading + "555-0451,,basic,{each("active", "ended")},2027-01-08,2027-01-07"
+  with_example(() => {
+    result = run_on(billed, plus_network, "--as-of 2027-01-08")
+    expect_stopped(result, "billing: line 2: ends is before starts")
+  })
+}
+
+test "a date column can't be there twice, even with no rows" with scenarios {
+  billed = "line,family,bundle,status,starts,ends, {each("starts", "ends")}\n"
+  with_example(() => {
+    expect_stopped(
+      run_on(billed, plus_network),
+      "billing: two columns have the same name, on line 1",
+    )
+  })
 }

@@ -2,6 +2,7 @@
 // compares the result with a plain model of the spec. The model calls none of the program's rules.
 import json { Json }
 import random { Rng }
+import time { Date }
 import ./audit
 import ./billing
 import ./catalog
@@ -21,11 +22,25 @@ data Offer {
 
 Offer is Json { is_shared as "shared" }
 
-data Sale { line: Text, family: Text, bundle: Text, is_active: Bool }
+// The model counts days from the one that's judged, which is 2028-03-01.
+const calendar: List<Text> = [
+  "02-27", "02-28", "02-29", "03-01", "03-02", "03-03", "03-04", "03-05",
+]
+
+fn date(day: Int) -> Text { "2028-{calendar[day + 3]}" }
+
+data Sale { line: Text, family: Text, bundle: Text, status: Text, starts: Int?, ends: Int? }
+
+fn Sale.state(self) -> Text {
+  if (@ends is some(last) and last < 0) or (@status == "ended" and @ends is none) { return "ended" }
+  if @starts is some(first) and first > 0 { "upcoming" } else { "active" }
+}
+
+fn Sale.is_active(self) -> Bool { @state() == "active" }
 
 // A line's features, each with its "amount,pool" cells.
 type Live = Map<Text, Text>
-data World { offers: Map<Text, Offer>, sales: List<Sale>, live: Map<Text, Live> }
+data World { offers: Map<Text, Offer>, sales: List<Sale>, live: Map<Text, Live>, is_dated: Bool }
 
 fn Offer.has(self, feature: Str) -> Bool { (@grants + @allowances.keys()).has(feature) }
 
@@ -45,12 +60,18 @@ fn random_offer(edit rng: Rng) -> Offer {
   Offer { grants, allowances, requires, excludes: some_of(edit rng, others, 15), is_shared }
 }
 
-fn random_world(edit rng: Rng) -> World {
+// A day from `earliest` to three days ahead, or often none.
+fn random_day(edit rng: Rng, earliest: Int) -> Int? {
+  if rng.below(5) < 2 { earliest + rng.below(4 - earliest) } else { none }
+}
+
+fn random_world(edit rng: Rng, is_dated: Bool) -> World {
   names: List<Text> = ["p", "q", "r", "s", "t"]
   var world = World {
     offers: Map.of(names, name => (name, random_offer(edit rng))),
     sales: [],
     live: Map(),
+    is_dated,
   }
 
   families: List<Text> = ["", "lee", "lee", "kim"]
@@ -59,7 +80,10 @@ fn random_world(edit rng: Rng) -> World {
     for _ in 0..rng.below(6) {
       family = if rng.below(8) == 0 { pick(edit rng, families) } else { home }
       bundle = if rng.below(50) == 0 { "unlisted" } else { pick(edit rng, names) }
-      world.sales.push(Sale { line, family, bundle, is_active: rng.below(3) > 0 })
+      status = if rng.below(3) > 0 { "active" } else { "ended" }
+      starts = if is_dated { random_day(edit rng, -3) } else { none }
+      ends = if is_dated { random_day(edit rng, starts else -3) } else { none }
+      world.sales.push(Sale { line, family, bundle, status, starts, ends })
     }
 
     world.live[line] = Map.of(some_of(edit rng, features + ["fax"], 50), feature => {
@@ -74,23 +98,26 @@ fn random_world(edit rng: Rng) -> World {
 fn World.audited(self) -> audit.Audit {
   kinds = `{"a":"switch","b":"switch","c":"switch","d":"switch","gb":"allowance","pooled":"pool"}`
   offers = catalog.parse(`{"features":` + kinds + `,"bundles":` + json.encode(@offers) + "}")
-  var billed = "line,family,bundle,status\n", settings = "line,feature,amount,pool\n"
+  var billed = "line,family,bundle,status{if @is_dated { ",starts,ends" } else { "" }}\n"
+  var settings = "line,feature,amount,pool\n"
   for sale in @sales {
-    status = if sale.is_active { "active" } else { "ended" }
-    billed.add("{sale.line},{sale.family},{sale.bundle},{status}\n")
+    dates = [sale.starts, sale.ends].map(day => ",{day.map(date) else ""}").join("")
+    billed.add("{sale.line},{sale.family},{sale.bundle},{sale.status}")
+    billed.add(if @is_dated { "{dates}\n" } else { "\n" })
   }
 
   for line, live in @live {
     for feature, cells in live { settings.add("{line},{feature},{cells}\n") }
   }
 
-  audit.run(billing.parse(billed, offers), network.parse(settings))
+  as_of = if @is_dated { Date.parse(date(0)) } else { none }
+  audit.run(billing.parse(billed, offers, as_of: as_of), network.parse(settings))
 }
 
 fn World.families(self, line: Str) -> Set<Text> {
   Set.of(
     @sales
-      .filter(sale => sale.line == line and sale.is_active and sale.family != "")
+      .filter(sale => sale.line == line and sale.is_active() and sale.family != "")
       .map(sale => sale.family)
   )
 }
@@ -102,7 +129,7 @@ fn World.bought(self, line: Str) -> List<Offer>? {
 
   var bought = List<Offer>()
   for sale in @sales {
-    if not sale.is_active { continue }
+    if not sale.is_active() { continue }
     if sale.line != line and not @families(sale.line).any(name => families.has(name)) { continue }
     offer = try @offers.get(sale.bundle)
     if offer.is_shared and sale.family == "" { return none }
@@ -120,12 +147,13 @@ fn World.bought(self, line: Str) -> List<Offer>? {
 
 // The offers that once applied to a line, by its own sales or through a family that it's been in.
 fn World.ended(self, line: Str) -> List<Offer> {
-  @sales.filter_map(sale => {
+  begun = @sales.filter(sale => sale.state() != "upcoming")
+  begun.filter_map(sale => {
     offer = try @offers.get(sale.bundle)
     was_shared = offer.is_shared
       and sale.family != ""
-      and @sales.any(own => own.line == line and own.family == sale.family)
-    has_ended = if sale.is_active {
+      and begun.any(own => own.line == line and own.family == sale.family)
+    has_ended = if sale.is_active() {
       was_shared and not @families(line).has(sale.family)
     } else {
       was_shared or sale.line == line
@@ -364,8 +392,8 @@ fn World.check_report(self, found: audit.Audit) {
 
 test "applying the repair list gives each line what it bought, safely" (seed: u64) {
   var rng = random.new(seed)
-  for _ in 0..30 {
-    world = random_world(edit rng)
+  for round in 0..60 {
+    world = random_world(edit rng, is_dated: round % 2 == 0)
     found = world.audited()
     for line in lines { world.check_line(line, found) }
     world.check_report(found)

@@ -1,26 +1,27 @@
-// A row of billing's export, and what the rows mean for a line. The spec functions go through all
-// the rows each time. billing.stet is proved to agree with them, and shares no code with them.
+// A row of billing on the day judged, and what the rows mean for a line. The spec functions go
+// through all the rows each time. billing.stet is proved to agree with them, and shares no code
+// with them.
 part proofs/subscription
 
-import csv
 import ./account { Account, Purchase }
 import ./catalog { Catalog }
 import ./names { LineName, Name }
 import ./network { Setting }
+import ./term { State }
 
-pub type Status = active | ended
-pub data Subscription { line: LineName, family: Name?, bundle: Name, status: Status }
-pub Subscription is csv.Csv
+pub data Subscription { line: LineName, family: Name?, bundle: Name, state: State }
 
 pub spec fn is_member(rows: [Subscription], line: Text, family: Text) -> Bool {
   any row in rows {
-    row.line == line and row.status is :active and row.family == family
+    row.line == line and row.state is :active and row.family == family
   }
 }
 
 // Whether the line is in the family, or once was.
 pub spec fn has_joined(rows: [Subscription], line: Text, family: Text) -> Bool {
-  any row in rows { row.line == line and row.family == family }
+  any row in rows {
+    row.line == line and row.state is not :upcoming(_) and row.family == family
+  }
 }
 
 pub spec fn is_shared_bundle(catalog: Catalog, name: Text) -> Bool {
@@ -33,7 +34,7 @@ pub spec fn applies(catalog: Catalog, rows: [Subscription], row: Subscription, l
     and is_member(rows, line, family)
     and is_shared_bundle(catalog, row.bundle)
 
-  row.status is :active and (row.line == line or reaches_line)
+  row.state is :active and (row.line == line or reaches_line)
 }
 
 // Whether the row once applied to the line. Either it has ended, or the line has left its family.
@@ -46,14 +47,14 @@ pub spec fn has_lapsed(
   was_shared = row.family is some(family)
     and has_joined(rows, line, family)
     and is_shared_bundle(catalog, row.bundle)
-    and (row.status is :ended or not is_member(rows, line, family))
+    and (row.state is :ended or (row.state is :active and not is_member(rows, line, family)))
 
-  was_shared or (row.status is :ended and row.line == line)
+  was_shared or (row.state is :ended and row.line == line)
 }
 
 // Whether the row pays for an unknown bundle, or for a shared one with no family to share it.
 pub spec fn is_doubtful(catalog: Catalog, row: Subscription) -> Bool {
-  row.status is :active
+  row.state is :active
     and (not catalog.bundles.has(row.bundle)
       or (is_shared_bundle(catalog, row.bundle) and row.family is none))
 }

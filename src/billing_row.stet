@@ -1,0 +1,55 @@
+// A row of billing's export as it's written, and the subscription that it stands for on a day.
+import csv
+import time { Date }
+import ./names { LineName, Name }
+import ./subscription { Subscription }
+import ./term { Status, Term }
+
+// The dates are read as text, since the CSV library would accept other spellings of them too.
+pub data BillingRow {
+  line: LineName,
+  family: Name?,
+  bundle: Name,
+  status: Status,
+  starts: Text?,
+  ends: Text?,
+}
+
+pub BillingRow is csv.Csv
+
+pub const date_columns: [Str; 2] = ["starts", "ends"]
+
+pub table Mistake | message: Str {
+  no_day_to_judge | "this row has a date, so --as-of is needed"
+  bad_start       | "starts isn't a real day, written as YYYY-MM-DD"
+  bad_end         | "ends isn't a real day, written as YYYY-MM-DD"
+  ends_too_soon   | "ends is before starts"
+}
+
+pub data InvalidDates { file_line: Int, mistake: Mistake }
+
+pub InvalidDates is Shown {
+  fn text(self) -> Text { "line {@file_line}: {@mistake.message}" }
+}
+
+fn read_date(cell: Text?, mistake: Mistake) -> Date? {
+  text = try cell
+  date = Date.parse(text) else fail mistake
+  date
+}
+
+fn BillingRow.term(self) -> Term {
+  (starts, ends) = (read_date(@starts, :bad_start), read_date(@ends, :bad_end))
+  if starts is some(first) and ends is some(last) and last < first { fail Mistake.ends_too_soon }
+  Term { status: @status, starts, ends }
+}
+
+pub fn BillingRow.judged(self, as_of: Date?) -> Subscription {
+  state = match as_of {
+    some(day) => @term().state_on(day)
+    none if @starts is none and @ends is none => @status.undated
+    none => fail Mistake.no_day_to_judge
+  }
+
+  Subscription { line: @line, family: @family, bundle: @bundle, state }
+}
