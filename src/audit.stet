@@ -12,7 +12,12 @@ import ./subscription { is_as_billed, is_in_doubt, is_paid_for }
 pub data Audit { report: Text, repair_list: Text, held_lines: Int }
 
 data Repair { step: Step, explanation: Explanation }
-type Finding = right | repairs(List<Repair>) | held(reasons: List<Text>)
+
+type Finding =
+  | right
+  | repairs(List<Repair>)
+  | held(reasons: List<Text>)
+  | suspended(still_on: List<Text>)
 
 spec fn Finding.steps(self) -> [Step] {
   if self is :repairs(repairs) { repairs.map(repair => repair.step) } else { [] }
@@ -22,8 +27,8 @@ spec fn Finding.steps(self) -> [Step] {
 fn examine(billing: Billing, line: LineName, live: Settings) -> Finding {
   claim if is_in_doubt(billing.catalog, billing.rows, line) { result is :held(_) }
 
-  // A line that isn't held ends up with exactly what's billed for it.
-  claim if result is not :held(_) {
+  // A line that's right or repaired ends up with exactly what's billed for it.
+  claim if result is :right | :repairs(_) {
     every feature: Text {
       is_as_billed(
         billing.catalog,
@@ -45,7 +50,7 @@ fn examine(billing: Billing, line: LineName, live: Settings) -> Finding {
   claim if billing.account(line) returns account
       and decide(billing.catalog, account, live) returns decided {
     if decided is :repair(steps) {
-      result is not :held(_) and result.steps() == steps
+      result is :suspended(_) or (result is not :held(_) and result.steps() == steps)
     } else {
       result is :held(_)
     }
@@ -70,7 +75,9 @@ fn examine(billing: Billing, line: LineName, live: Settings) -> Finding {
     subscription.account_is_as_billed(billing.catalog, billing.rows, line, account, feature)
   }
 
+  standing = billing.standing(line, account.family)
   match decide(billing.catalog, account, live) {
+    :repair(_) if standing.is_suspended() => :suspended(standing.still_on(billing.catalog, live))
     :repair([]) => :right
     :repair(steps) => {
       repairs = steps.map(step => Repair { step, explanation: explain(account, step) })
@@ -133,7 +140,7 @@ pub fn run(billing: Billing, network: Map<LineName, Settings>) -> Audit {
   lines.dedup()
 
   var report = "", sheet = csv.Writer.for_programs(',', line_ending: :lf)
-  var right = 0, repaired = 0, held = 0, step_count = 0
+  var right = 0, repaired = 0, held = 0, suspended = 0, step_count = 0
   sheet.write_header<Row>()
   for line in lines {
     match examine(billing, line, network.get(line) else Map()) {
@@ -154,11 +161,18 @@ pub fn run(billing: Billing, network: Map<LineName, Settings>) -> Audit {
         report.add("{line}: held for a person\n")
         for reason in reasons { report.add("  {reason}\n") }
       }
+      :suspended(still_on) => {
+        suspended += 1
+        report.add("{line}: suspended\n")
+        if not still_on.is_empty() { report.add("  still on: {still_on.join(", ")}\n") }
+      }
     }
   }
 
   report.add("{lines.size.with_noun("line", "lines")}: {right.with_commas()} right, ")
   report.add("{repaired.with_commas()} to repair in {step_count.with_noun("step", "steps")}, ")
-  report.add("{held.with_commas()} held\n")
+  report.add("{held.with_commas()} held")
+  if suspended > 0 { report.add(", {suspended.with_commas()} suspended") }
+  report.add("\n")
   Audit { report, repair_list: sheet.take_text(), held_lines: held }
 }

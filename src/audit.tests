@@ -126,3 +126,11 @@ test "a line's name may have any printable ASCII, and other names needn't be ASC
   expect audit.repair_list.lines()[1..]
     == ["1,{cell},on,données,,,plan_change", "2,{cell},off,télex,,,stray"]
 }
+
+test "a bundle that's both active and suspended leaves nothing to report as still on" {
+  billed = "classic_voice,suspended classic_voice,active"
+  expect report_on(example_catalog(), "555-0426", billed, "voice_3g,,") == """
+    555-0426: suspended
+    1 line: 0 right, 0 to repair in 0 steps, 0 held, 1 suspended
+    """
+}

@@ -7,11 +7,11 @@ import ./billing_row { BillingRow, InvalidDates, date_columns }
 import ./catalog { Catalog }
 import ./csv_rows { RowCount }
 import ./names { LineName }
+import ./standing { Standing }
 import ./subscription {
   Subscription, applies, has_active_purchases, has_ended_purchases, has_doubtful_member, has_joined,
   has_lapsed, is_doubtful, is_in_doubt, is_member, is_shared_bundle,
 }
-import ./term { State }
 
 // A reason why billing doesn't settle what a line has bought.
 pub type Doubt =
@@ -44,17 +44,16 @@ spec fn is_grouped(rows: [Subscription], by_line: ByLine) -> Bool {
 // The shared bundles that a family's members have bought, and how many of each are active.
 type Family { active: Map<Text, Size> = Map(), ended: Set<Text> = Set() }
 
-spec fn shares(
-  catalog: Catalog,
-  row: Subscription,
-  family: Text,
-  bundle: Text,
-  state: State,
-) -> Bool {
-  row.family == family
-    and row.bundle == bundle
-    and row.state == state
-    and is_shared_bundle(catalog, bundle)
+spec fn is_share(catalog: Catalog, row: Subscription, family: Text) -> Bool {
+  row.family == family and is_shared_bundle(catalog, row.bundle)
+}
+
+spec fn shares(catalog: Catalog, row: Subscription, family: Text, bundle: Text) -> Bool {
+  is_share(catalog, row, family) and row.bundle == bundle and row.state.is_current()
+}
+
+spec fn shared_once(catalog: Catalog, row: Subscription, family: Text, bundle: Text) -> Bool {
+  is_share(catalog, row, family) and row.bundle == bundle and row.state is :ended
 }
 
 spec fn is_gathered(catalog: Catalog, rows: [Subscription], families: Map<Text, Family>) -> Bool {
@@ -63,11 +62,10 @@ spec fn is_gathered(catalog: Catalog, rows: [Subscription], families: Map<Text, 
   })
     and (every name, family in families {
       every bundle: Text {
-        (family.active.get(bundle) else 0)
-            == rows.count(row => shares(catalog, row, name, bundle, :active))
+        (family.active.get(bundle) else 0) == rows.count(row => shares(catalog, row, name, bundle))
           and family.active.get(bundle) != 0
           and family.ended.has(bundle)
-            == any row in rows { shares(catalog, row, name, bundle, :ended) }
+            == any row in rows { shared_once(catalog, row, name, bundle) }
       }
     })
 }
@@ -78,6 +76,7 @@ pub type Billing {
   by_line: ByLine,
   families: Map<Text, Family>,
   family_doubts: Map<Text, Doubt>,
+  family_standings: Map<Text, Standing>,
 }
   claim is_grouped(@rows, @by_line)
   claim is_gathered(@catalog, @rows, @families)
@@ -88,7 +87,7 @@ pub type Billing {
 // A line leaves a family when its last subscription there ends.
 fn current_families(subscriptions: [Subscription]) -> List<Text> {
   claim every name: Text {
-    result.has(name) == any row in subscriptions { row.state is :active and row.family == name }
+    result.has(name) == any row in subscriptions { row.state.is_current() and row.family == name }
   }
 
   claim result.all_distinct(name => name)
@@ -97,10 +96,10 @@ fn current_families(subscriptions: [Subscription]) -> List<Text> {
   for at, subscription in subscriptions {
     invariant every name: Text {
       names.has(name)
-        == any row in subscriptions[..at] { row.state is :active and row.family == name }
+        == any row in subscriptions[..at] { row.state.is_current() and row.family == name }
     }
 
-    if subscription.state is :active and subscription.family is some(name) { names.add(name) }
+    if subscription.state.is_current() and subscription.family is some(name) { names.add(name) }
   }
 
   names.keys().sorted()
@@ -113,7 +112,7 @@ fn is_shared(row: Subscription, catalog: Catalog) -> Bool {
 fn doubt_about(row: Subscription, catalog: Catalog) -> Doubt? {
   claim (result is not none) == is_doubtful(catalog, row)
 
-  if row.state is not :active { return none }
+  if not row.state.is_current() { return none }
   bundle = catalog.bundles.get(row.bundle) else return :unknown_bundle(row.line, row.bundle)
   if bundle.is_shared and row.family is none {
     :shared_without_family(row.line, row.bundle)
@@ -139,7 +138,7 @@ fn gather_families(rows: [Subscription], catalog: Catalog) -> Map<Text, Family> 
     edit family = families.get_or_insert(name, Family {})
     if not is_shared(row, catalog) { continue }
     match row.state {
-      :active => family.active.get_or_insert(row.bundle, 0) += 1
+      :active | :suspended => family.active.get_or_insert(row.bundle, 0) += 1
       :ended => family.ended.add(row.bundle)
       :upcoming(_) => {}
     }
@@ -150,7 +149,7 @@ fn gather_families(rows: [Subscription], catalog: Catalog) -> Map<Text, Family> 
 
 spec fn casts_doubt(catalog: Catalog, own: [Subscription], family: Text) -> Bool {
   (any row in own { is_doubtful(catalog, row) })
-    and (any row in own { row.state is :active and row.family == family })
+    and (any row in own { row.state.is_current() and row.family == family })
 }
 
 // A doubtful purchase may have been meant for the buyer's whole family.
@@ -181,6 +180,18 @@ fn gather_doubts(by_line: ByLine, catalog: Catalog) -> Map<Text, Doubt> {
   doubts
 }
 
+// A large family's shared rows are gone through once here, and not again for each of its lines.
+fn gather_standings(rows: [Subscription], catalog: Catalog) -> Map<Text, Standing> {
+  var standings = Map<Text, Standing>()
+  for row in rows {
+    if row.family is some(name) and is_shared(row, catalog) {
+      standings.get_or_insert(name, Standing()).add(row)
+    }
+  }
+
+  standings
+}
+
 pub fn Billing.new(rows: [Subscription], catalog: Catalog) -> Billing {
   claim identical(result.rows, rows) and identical(result.catalog, catalog)
 
@@ -192,6 +203,7 @@ pub fn Billing.new(rows: [Subscription], catalog: Catalog) -> Billing {
     by_line,
     families: gather_families(rows, catalog),
     family_doubts,
+    family_standings: gather_standings(rows, catalog),
   }
 }
 
@@ -260,7 +272,7 @@ fn Billing.active_counts(self, line: LineName, family: Text?) -> Map<Text, Size>
     }
 
     // A shared one was counted with the family's.
-    if row.state is :active and not is_shared(row, @catalog) {
+    if row.state.is_current() and not is_shared(row, @catalog) {
       counts.get_or_insert(row.bundle, 0) += 1
     }
   }
@@ -279,19 +291,17 @@ fn Billing.active_counts(self, line: LineName, family: Text?) -> Map<Text, Size>
 fn Billing.ended_shares(self, name: Text, has_left: Bool) -> List<Text> {
   claim every bundle: Text {
     result.has(bundle) == any row in @rows {
-      shares(@catalog, row, name, bundle, :ended)
-        or (has_left and shares(@catalog, row, name, bundle, :active))
+      shared_once(@catalog, row, name, bundle) or (has_left and shares(@catalog, row, name, bundle))
     }
   }
 
   family = @families[name]
   prove every bundle: Text {
-    family.active.has(bundle)
-      == (@rows.count(row => shares(@catalog, row, name, bundle, :active)) > 0)
+    family.active.has(bundle) == (@rows.count(row => shares(@catalog, row, name, bundle)) > 0)
   }
 
   prove every bundle: Text {
-    family.active.has(bundle) == any row in @rows { shares(@catalog, row, name, bundle, :active) }
+    family.active.has(bundle) == any row in @rows { shares(@catalog, row, name, bundle) }
   }
 
   if has_left { family.ended.keys() + family.active.keys() } else { family.ended.keys() }
@@ -334,7 +344,7 @@ fn Billing.ended_bundles(self, line: LineName, current: Text?) -> Set<Text> {
             or (row.family is some(done)
               and names[..at].has(done)
               and is_shared_bundle(@catalog, bundle)
-              and (row.state is :ended or (row.state is :active and current != done))))
+              and (row.state is :ended or (row.state.is_current() and current != done))))
       }
     }
 
@@ -402,4 +412,16 @@ pub fn Billing.account(self, line: LineName) -> Account {
 
   family = @settled_family(line)
   Account { family, active: @active_purchases(line, family), ended: @ended_purchases(line, family) }
+}
+
+// Sums up the line's own rows, and those of the shared bundles that name its family.
+pub fn Billing.standing(self, line: LineName, family: Text?) -> Standing {
+  var standing = if family is some(name) and @family_standings.get(name) is some(shared) {
+    copy shared
+  } else {
+    Standing()
+  }
+
+  for row in @by_line[line] { standing.add(row) }
+  standing
 }

@@ -47,6 +47,11 @@ test "a retired bundle, or a stranger's unknown one, raises no doubt" {
   expect line_1("1,lee,basic,active 1,lee,gold,ended 2,kim,gold,active") == "1 basic"
 }
 
+test "a suspended row counts as an active one" {
+  expect line_1("1,lee,basic,suspended 2,lee,family_20,suspended") == "1 basic, 1 family_20"
+  expect line_1("1,,gold,suspended") == "1 pays for gold, which isn't in the catalog"
+}
+
 test "an upcoming row is a record of its line, but joins no family and raises no doubt" {
   upcoming = "1,{each("", "lee", "kim")},{each("plus", "gold", "family_20")},active,2027-01-09"
   others = "2,lee,family_20,active, 2,lee,family_20,ended,"
@@ -56,5 +61,6 @@ test "an upcoming row is a record of its line, but joins no family and raises no
 }
 
 test "an unknown status is refused" {
-  expect line_1("1,,basic,suspended") fails csv.RecordError { column: "status", line: 2, .. }
+  status = each("paused", "upcoming", "Suspended", "")
+  expect line_1("1,,basic,{status}") fails csv.RecordError { column: "status", line: 2, .. }
 }

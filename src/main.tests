@@ -444,3 +444,41 @@ test "a date column can't be there twice, even with no rows" with scenarios {
     )
   })
 }
+
+test "a suspended line gets no steps, and a shared row suspends its family" with scenarios {
+  billed = """
+    line,family,bundle,status
+    555-0421,lee,basic,suspended
+    555-0421,lee,family_20,active
+    555-0422,lee,basic,active
+    555-0423,kim,basic,active
+    555-0423,kim,family_20,suspended
+    555-0424,kim,basic,active
+    555-0425,,plus,suspended
+    555-0425,,travel,active
+    """
+  live = network_of([
+    ("555-0421", "data_bar,,"),
+    ("555-0422", on_basic),
+    ("555-0423", on_basic),
+    ("555-0424", "sms,, data,, data_gb,2, family_gb,20,kim"),
+    ("555-0425", on_plus),
+  ])
+  report = """
+    555-0421: suspended
+    555-0422: to repair
+      1. switch on family_gb at 20 in pool lee (half-finished plan change: bought with family_20)
+    555-0423: suspended
+    555-0424: suspended
+      still on: family_gb
+    555-0425: suspended
+      still on: data, data_gb, hotspot, sms
+    5 lines: 0 right, 1 to repair in 1 step, 0 held, 4 suspended
+
+    """
+  with_example(() => {
+    expect run_on(billed, live) == CommandResult { stdout: report }
+    expect read_file("repairs")
+      == "step,line,action,feature,amount,pool,cause\n1,555-0422,on,family_gb,20,lee,plan_change\n"
+  })
+}

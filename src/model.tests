@@ -33,10 +33,11 @@ data Sale { line: Text, family: Text, bundle: Text, status: Text, starts: Int?, 
 
 fn Sale.state(self) -> Text {
   if (@ends is some(last) and last < 0) or (@status == "ended" and @ends is none) { return "ended" }
-  if @starts is some(first) and first > 0 { "upcoming" } else { "active" }
+  if @starts is some(first) and first > 0 { return "upcoming" }
+  if @status == "suspended" { "suspended" } else { "active" }
 }
 
-fn Sale.is_active(self) -> Bool { @state() == "active" }
+fn Sale.is_active(self) -> Bool { @state() is "active" | "suspended" }
 
 // A line's features, each with its "amount,pool" cells.
 type Live = Map<Text, Text>
@@ -65,7 +66,7 @@ fn random_day(edit rng: Rng, earliest: Int) -> Int? {
   if rng.below(5) < 2 { earliest + rng.below(4 - earliest) } else { none }
 }
 
-fn random_world(edit rng: Rng, is_dated: Bool) -> World {
+fn random_world(edit rng: Rng, is_dated: Bool, may_suspend: Bool) -> World {
   names: List<Text> = ["p", "q", "r", "s", "t"]
   var world = World {
     offers: Map.of(names, name => (name, random_offer(edit rng))),
@@ -80,7 +81,8 @@ fn random_world(edit rng: Rng, is_dated: Bool) -> World {
     for _ in 0..rng.below(6) {
       family = if rng.below(8) == 0 { pick(edit rng, families) } else { home }
       bundle = if rng.below(50) == 0 { "unlisted" } else { pick(edit rng, names) }
-      status = if rng.below(3) > 0 { "active" } else { "ended" }
+      var status = pick(edit rng, ["active", "active", "ended"])
+      if may_suspend and rng.below(6) == 0 { status = "suspended" }
       starts = if is_dated { random_day(edit rng, -3) } else { none }
       ends = if is_dated { random_day(edit rng, starts else -3) } else { none }
       world.sales.push(Sale { line, family, bundle, status, starts, ends })
@@ -160,6 +162,44 @@ fn World.ended(self, line: Str) -> List<Offer> {
     }
 
     if has_ended { offer } else { none }
+  })
+}
+
+// A line's own sales, and those of shared offers that name its family.
+fn World.sales_of(self, line: Str) -> List<Sale> {
+  @sales.filter(sale => {
+    is_shared = @offers.get(sale.bundle)?.is_shared else false
+    sale.line == line or (is_shared and @families(line).has(sale.family))
+  })
+}
+
+// The line's sales that are in this state and grant the feature.
+fn World.granting(self, line: Str, state: Str, feature: Str) -> List<Sale> {
+  @sales_of(line).filter(sale => {
+    sale.state() == state and @offers.get(sale.bundle) is some(offer) and offer.has(feature)
+  })
+}
+
+// What the report says of a line that isn't held, if it has to be left alone.
+fn World.left_alone(self, line: Str) -> List<Text>? {
+  if not @sales_of(line).any(sale => sale.state() == "suspended") { return none }
+  still_on = features.sorted().filter(feature => {
+    @live[line].has(feature)
+      and not @granting(line, "suspended", feature).is_empty()
+      and @granting(line, "active", feature).is_empty()
+  })
+
+  var said: List<Text> = ["{line}: suspended"]
+  if not still_on.is_empty() { said.push("  still on: {still_on.join(", ")}") }
+  said
+}
+
+// The line's heading in the report, and all that's under it.
+fn section(report: Str, line: Str) -> List<Text> {
+  var is_inside = false
+  report.lines().filter_map(text => {
+    if not text.starts_with("  ") { is_inside = text.starts_with("{line}: ") }
+    if is_inside { copy text } else { none }
   })
 }
 
@@ -329,6 +369,13 @@ fn World.check_line(self, line: Str, found: audit.Audit) {
   wanted = expected_settings(bought, @families(line).keys().join(""))
   expect is_held == not can_all_start(bought, wanted, live)
   if is_held { return }
+  said = section(found.report, line)
+  if @left_alone(line) is some(expected) {
+    expect said == expected and rows.is_empty()
+    return
+  }
+
+  expect said.size == if rows.is_empty() { 0 } else { rows.size + 1 }
   apply(rows, bought, @unbought(line, bought), wanted, edit live)
   expect live == wanted
 
@@ -368,14 +415,18 @@ fn setting_in_words(cells: Str) -> Text {
 fn World.check_report(self, found: audit.Audit) {
   rows = found.repair_list.lines()[1..]
   report = found.report.lines()
-  var line = "", repaired = 0, held = 0, at = 0, is_repairing = false
+  var line = "", repaired = 0, held = 0, suspended = 0, at = 0, is_repairing = false
   for text in report[..report.size - 1] {
     if not text.starts_with("  ") {
       next = text.cut(':').0
       expect line < next
       line = next
       is_repairing = text == "{line}: to repair"
-      if is_repairing { repaired += 1 } else { held += 1 }
+      match text.trim_prefix("{line}: ") {
+        "to repair" => repaired += 1
+        "suspended" => suspended += 1
+        else => held += 1
+      }
     } else if is_repairing {
       expect rows[at].starts_with("{at + 1},{line},")
       expect text.starts_with(sentence_start(rows[at], @live[line]))
@@ -386,14 +437,15 @@ fn World.check_report(self, found: audit.Audit) {
   known = lines.count(name => not @live[name].is_empty() or @sales.any(sale => sale.line == name))
   expect at == rows.size and found.held_lines == held
   expect report[report.size - 1]
-    == "{known.with_noun("line", "lines")}: {known - repaired - held} right, "
+    == "{known.with_noun("line", "lines")}: {known - repaired - held - suspended} right, "
       + "{repaired} to repair in {at.with_noun("step", "steps")}, {held} held"
+      + (if suspended > 0 { ", {suspended} suspended" } else { "" })
 }
 
 test "applying the repair list gives each line what it bought, safely" (seed: u64) {
   var rng = random.new(seed)
-  for round in 0..60 {
-    world = random_world(edit rng, is_dated: round % 2 == 0)
+  for round in 0..90 {
+    world = random_world(edit rng, is_dated: round % 3 > 0, may_suspend: round % 6 >= 4)
     found = world.audited()
     for line in lines { world.check_line(line, found) }
     world.check_report(found)

@@ -13,7 +13,7 @@ pub data Subscription { line: LineName, family: Name?, bundle: Name, state: Stat
 
 pub spec fn is_member(rows: [Subscription], line: Text, family: Text) -> Bool {
   any row in rows {
-    row.line == line and row.state is :active and row.family == family
+    row.line == line and row.state.is_current() and row.family == family
   }
 }
 
@@ -34,7 +34,7 @@ pub spec fn applies(catalog: Catalog, rows: [Subscription], row: Subscription, l
     and is_member(rows, line, family)
     and is_shared_bundle(catalog, row.bundle)
 
-  row.state is :active and (row.line == line or reaches_line)
+  row.state.is_current() and (row.line == line or reaches_line)
 }
 
 // Whether the row once applied to the line. Either it has ended, or the line has left its family.
@@ -47,14 +47,14 @@ pub spec fn has_lapsed(
   was_shared = row.family is some(family)
     and has_joined(rows, line, family)
     and is_shared_bundle(catalog, row.bundle)
-    and (row.state is :ended or (row.state is :active and not is_member(rows, line, family)))
+    and (row.state is :ended or (row.state.is_current() and not is_member(rows, line, family)))
 
   was_shared or (row.state is :ended and row.line == line)
 }
 
 // Whether the row pays for an unknown bundle, or for a shared one with no family to share it.
 pub spec fn is_doubtful(catalog: Catalog, row: Subscription) -> Bool {
-  row.state is :active
+  row.state.is_current()
     and (not catalog.bundles.has(row.bundle)
       or (is_shared_bundle(catalog, row.bundle) and row.family is none))
 }

@@ -2,7 +2,7 @@
 part of billing
 
 spec fn is_unshared_purchase(catalog: Catalog, row: Subscription, bundle: Text) -> Bool {
-  row.bundle == bundle and row.state is :active and not is_shared_bundle(catalog, bundle)
+  row.bundle == bundle and row.state.is_current() and not is_shared_bundle(catalog, bundle)
 }
 
 // A row that applies to a line is either shared by its family or its own, and never both.
@@ -18,7 +18,7 @@ proof fn counted_once(
 
   claim rows.count(row => row.bundle == bundle and applies(catalog, rows, row, line))
     == (if family is some(name) {
-      rows.count(row => shares(catalog, row, name, bundle, :active))
+      rows.count(row => shares(catalog, row, name, bundle))
     } else {
       0
     })
@@ -27,7 +27,7 @@ proof fn counted_once(
         .count(row => is_unshared_purchase(catalog, row, bundle))
 
   prove every row in rows {
-    if row.line == line and row.state is :active and row.family is some(name) {
+    if row.line == line and row.state.is_current() and row.family is some(name) {
       is_member(rows, line, name)
     }
   }
@@ -41,7 +41,7 @@ proof fn counted_once(
       count_same(
         rows,
         row => row.bundle == bundle and applies(catalog, rows, row, line),
-        row => shares(catalog, row, name, bundle, :active),
+        row => shares(catalog, row, name, bundle),
       )
     } else {
       prove every row in rows {

@@ -1,0 +1,36 @@
+// What a line's rows say besides what it has bought. None of this affects the steps' order.
+import ./catalog { Catalog }
+import ./network { Settings }
+import ./subscription { Subscription }
+
+// A summary of some rows. Adding one of them a second time changes nothing.
+pub type Standing {
+  active: Set<Text> = Set(),  // bundles, by name
+  suspended: Set<Text> = Set(),
+}
+
+pub fn Standing.new() -> Standing { Standing {} }
+
+pub fn Standing.add(edit self, row: Subscription) {
+  match row.state {
+    :active => @active.add(row.bundle)
+    :suspended => @suspended.add(row.bundle)
+    :upcoming(_) | :ended => {}
+  }
+}
+
+pub fn Standing.is_suspended(self) -> Bool { not @suspended.is_empty() }
+
+fn grants(catalog: Catalog, name: Text, feature: Text) -> Bool {
+  catalog.bundles.get(name) is some(bundle) and bundle.gives(feature)
+}
+
+// The features that are on, and that only suspended rows grant.
+pub fn Standing.still_on(self, catalog: Catalog, live: Settings) -> List<Text> {
+  features = live.keys().filter(feature => {
+    @suspended.any(name => grants(catalog, name, feature))
+      and not @active.any(name => grants(catalog, name, feature))
+  })
+
+  features.sorted()
+}
