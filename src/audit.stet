@@ -80,7 +80,11 @@ fn examine(billing: Billing, line: LineName, live: Settings) -> Finding {
     :repair(_) if standing.is_suspended() => :suspended(standing.still_on(billing.catalog, live))
     :repair([]) => :right
     :repair(steps) => {
-      repairs = steps.map(step => Repair { step, explanation: explain(account, step) })
+      repairs = steps.map(step => {
+        start = standing.next_start(billing.catalog, step.feature)
+        Repair { step, explanation: explain(account, step, start) }
+      })
+
       prove identical(repairs.map(repair => repair.step), steps)
       :repairs(repairs)
     }

@@ -1,3 +1,4 @@
+import time { Date }
 import ./catalog { Catalog }
 import ./fixtures { example_catalog }
 
@@ -133,4 +134,41 @@ test "a bundle that's both active and suspended leaves nothing to report as stil
     555-0426: suspended
     1 line: 0 right, 0 to repair in 0 steps, 0 held, 1 suspended
     """
+}
+
+// What's said of line 1 on 2027-01-08. Its rows have spaces between them, and end with `starts`.
+fn steps_ahead_of(billed: Str, live: Str) -> List<Text> {
+  text = "line,family,bundle,status,starts\n{billed.replace(" ", "\n")}"
+  audit = run(
+    billing.parse(text, example_catalog(), as_of: Date.parse("2027-01-08")),
+    network.parse("line,feature,amount,pool\n{live.words().map(row => "1,{row}\n").join("")}"),
+  )
+
+  audit.report.lines().filter(line => line.starts_with("  ")).map(line => copy line.trim())
+}
+
+test "an early step names the bundle that starts soonest, and on a tie the first by name" {
+  (plus, named) = each(("2027-02-01", "plus"), ("2027-02-02", "travel"))
+  billed = "1,,travel,active,2027-03-01 1,,travel,active,2027-02-01 1,,plus,active,{plus}"
+  expect steps_ahead_of(billed, "roaming,,")
+    == ["1. switch off roaming (early: {named} starts on 2027-02-01)"]
+}
+
+test "a family's upcoming share is early for its members, but not for a line that's yet to join" {
+  billed = "2,lee,family_20,active,2027-02-01 1,lee,classic_voice,active,"
+  expect steps_ahead_of(billed, "voice_3g,, family_gb,20,lee")
+    == ["1. switch off family_gb (early: family_20 starts on 2027-02-01)"]
+  expect steps_ahead_of("{billed}2027-02-01", "family_gb,20,lee")
+    == ["1. switch off family_gb (stray: no purchase grants it)"]
+}
+
+test "an early feature makes way as a stray one does" {
+  expect steps_ahead_of(
+    "1,,basic,active, 1,,no_data,active,2027-02-01",
+    "sms,, data_gb,2, data_bar,,",
+  )
+    == [
+      "1. switch off data_bar (early: no_data starts on 2027-02-01)",
+      "2. switch on data (half-finished plan change: bought with basic)",
+    ]
 }

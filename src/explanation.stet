@@ -1,18 +1,25 @@
 // Says why the network differs from billing. This is for people, and has no effect on the repairs.
 import ./account { Account, Purchase }
 import ./network { Setting }
+import ./standing { Start }
 import ./steps { Change, Step }
 
 pub table Cause | title: Str {
   plan_change   | "half-finished plan change"
+  early         | "early"
   stray         | "stray"
 }
 
-// The lists name the active and the ended bundles that grant the feature.
-pub data Explanation { cause: Cause, active: List<Text>, ended: List<Text> }
+// The lists name the active and the ended bundles that grant the feature. Only an early step has a
+// `start`.
+pub data Explanation { cause: Cause, active: List<Text>, ended: List<Text>, start: Start? = none }
 
 pub Explanation is Shown {
   fn text(self) -> Text {
+    if @start is some(start) {
+      return "{@cause.title}: {start.bundle} starts on {start.day}"
+    }
+
     (active, ended) = (@active.join(" + "), @ended.join(" + "))
     evidence = match (@active.is_empty(), @ended.is_empty()) {
       (true, true) => "no purchase grants it"
@@ -59,10 +66,14 @@ pub spec fn is_plan_change(account: Account, step: Step) -> Bool {
     or any purchase in account.ended { purchase.bundle.gives(step.feature) }
 }
 
-pub fn explain(account: Account, step: Step) -> Explanation {
+// `start` is when an upcoming bundle will next grant the step's feature, if any will.
+pub fn explain(account: Account, step: Step, start: Start? = none) -> Explanation {
   claim (result.cause is :plan_change) == is_plan_change(account, step)
 
-  ended = granting(account.ended, step.feature)
-  cause: Cause = if delivers(step.change) or not ended.is_empty() { :plan_change } else { :stray }
-  Explanation { cause, active: granting(account.active, step.feature), ended }
+  (active, ended) = (granting(account.active, step.feature), granting(account.ended, step.feature))
+  if delivers(step.change) or not ended.is_empty() {
+    return Explanation { cause: :plan_change, active, ended }
+  }
+
+  Explanation { cause: if start is none { :stray } else { :early }, active, ended, start }
 }

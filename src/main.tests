@@ -356,6 +356,29 @@ fn run_on_plan_changes(options: Str) -> CommandResult {
   run_on(billed, live, options)
 }
 
+test "the day before a plan change, the old plan is paid for and the new one is early"
+    with scenarios {
+  report = """
+    555-0402: to repair
+      1. adjust data_gb from 10 to 2 (early: plus starts on 2027-02-01)
+      2. switch off hotspot (early: plus starts on 2027-02-01)
+      3. switch off roaming (early: plus starts on 2027-02-01)
+    3 lines: 2 right, 1 to repair in 3 steps, 0 held
+
+    """
+  with_example(() => {
+    expect run_on_plan_changes("--as-of 2027-01-31 --billing-rows 6")
+      == CommandResult { stdout: report }
+    expect read_file("repairs") == """
+      step,line,action,feature,amount,pool,cause
+      1,555-0402,adjust,data_gb,2,,early
+      2,555-0402,off,hotspot,,,early
+      3,555-0402,off,roaming,,,early
+
+      """
+  })
+}
+
 test "a plan change counts from its first day" with scenarios {
   report = """
     555-0401: to repair

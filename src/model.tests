@@ -384,11 +384,16 @@ fn World.check_line(self, line: Str, found: audit.Audit) {
     expect rows.map(row => row.contains(",off,")).is_sorted()
   }
 
-  for row in rows {
+  for at, row in rows {
     [_, _, _, feature, _, _, cause] = row.split(',').list() else panic("a row has 7 cells")
     is_left_over = @ended(line).any(offer => offer.has(feature))
     is_plan_change = is_left_over or lacks(wanted, @live[line], feature)
-    expect cause == if is_plan_change { "plan_change" } else { "stray" }
+    upcoming = @granting(line, "upcoming", feature).map(sale => (sale.starts else 0, sale.bundle))
+    if not is_plan_change and upcoming.sorted().first() is some((day, bundle)) {
+      expect cause == "early" and said[at + 1].ends_with("(early: {bundle} starts on {date(day)})")
+    } else {
+      expect cause == if is_plan_change { "plan_change" } else { "stray" }
+    }
   }
 }
 
@@ -403,7 +408,7 @@ fn sentence_start(row: Str, live: Live) -> Text {
     else => "switch off {feature}"
   }
 
-  "  {number}. {words} ({if cause == "stray" { "stray" } else { "half-finished plan change" }}: "
+  "  {number}. {words} ({if cause == "plan_change" { "half-finished plan change" } else { cause }}: "
 }
 
 fn setting_in_words(cells: Str) -> Text {
