@@ -7,6 +7,7 @@ import ./names { LineName }
 import ./network { Settings }
 import ./steps { Step, setting_after }
 import ./subscription { is_as_billed, is_in_doubt, is_paid_for }
+import ./term { ChangeDay, change_date }
 
 // `report` is for people, and `repair_list` is CSV for whatever applies the repairs.
 pub data Audit { report: Text, repair_list: Text, held_lines: Int }
@@ -18,6 +19,7 @@ type Finding =
   | repairs(List<Repair>)
   | held(reasons: List<Text>)
   | suspended(still_on: List<Text>)
+  | waiting(change: ChangeDay)
 
 spec fn Finding.steps(self) -> [Step] {
   if self is :repairs(repairs) { repairs.map(repair => repair.step) } else { [] }
@@ -50,7 +52,7 @@ fn examine(billing: Billing, line: LineName, live: Settings) -> Finding {
   claim if billing.account(line) returns account
       and decide(billing.catalog, account, live) returns decided {
     if decided is :repair(steps) {
-      result is :suspended(_) or (result is not :held(_) and result.steps() == steps)
+      result is :suspended(_) | :waiting(_) or (result is not :held(_) and result.steps() == steps)
     } else {
       result is :held(_)
     }
@@ -79,6 +81,7 @@ fn examine(billing: Billing, line: LineName, live: Settings) -> Finding {
   match decide(billing.catalog, account, live) {
     :repair(_) if standing.is_suspended() => :suspended(standing.still_on(billing.catalog, live))
     :repair([]) => :right
+    :repair(_) if standing.change is some(day) => :waiting(day)
     :repair(steps) => {
       repairs = steps.map(step => {
         start = standing.next_start(billing.catalog, step.feature)
@@ -144,7 +147,7 @@ pub fn run(billing: Billing, network: Map<LineName, Settings>) -> Audit {
   lines.dedup()
 
   var report = "", sheet = csv.Writer.for_programs(',', line_ending: :lf)
-  var right = 0, repaired = 0, held = 0, suspended = 0, step_count = 0
+  var right = 0, repaired = 0, held = 0, suspended = 0, waiting = 0, step_count = 0
   sheet.write_header<Row>()
   for line in lines {
     match examine(billing, line, network.get(line) else Map()) {
@@ -170,6 +173,10 @@ pub fn run(billing: Billing, network: Map<LineName, Settings>) -> Audit {
         report.add("{line}: suspended\n")
         if not still_on.is_empty() { report.add("  still on: {still_on.join(", ")}\n") }
       }
+      :waiting(change) => {
+        waiting += 1
+        report.add("{line}: waiting for a change on {change_date(change)}\n")
+      }
     }
   }
 
@@ -177,6 +184,7 @@ pub fn run(billing: Billing, network: Map<LineName, Settings>) -> Audit {
   report.add("{repaired.with_commas()} to repair in {step_count.with_noun("step", "steps")}, ")
   report.add("{held.with_commas()} held")
   if suspended > 0 { report.add(", {suspended.with_commas()} suspended") }
+  if waiting > 0 { report.add(", {waiting.with_commas()} waiting") }
   report.add("\n")
   Audit { report, repair_list: sheet.take_text(), held_lines: held }
 }

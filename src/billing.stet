@@ -12,6 +12,7 @@ import ./subscription {
   Subscription, applies, has_active_purchases, has_ended_purchases, has_doubtful_member, has_joined,
   has_lapsed, is_doubtful, is_in_doubt, is_member, is_shared_bundle,
 }
+import ./term { SettleDays }
 
 // A reason why billing doesn't settle what a line has bought.
 pub type Doubt =
@@ -212,12 +213,13 @@ pub fn parse(
   catalog: Catalog,
   expected_rows: RowCount? = none,
   as_of: Date? = none,
+  settle: SettleDays = 0,
 ) -> Billing {
   claim if succeeds and expected_rows is some(expected) { result.rows.size == expected }
 
   var rows = List<Subscription>()
   csv_rows.each_row<BillingRow>(text, date_columns, expected_rows, (row, file_line) => {
-    rows.push(row.judged(as_of) catch mistake { fail InvalidDates { file_line, mistake } })
+    rows.push(row.judged(as_of, settle) catch mistake { fail InvalidDates { file_line, mistake } })
   })
 
   Billing(rows, catalog)

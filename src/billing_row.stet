@@ -3,7 +3,7 @@ import csv
 import time { Date }
 import ./names { LineName, Name }
 import ./subscription { Subscription }
-import ./term { Status, Term }
+import ./term { SettleDays, Status, Term }
 
 // The dates are read as text, since the CSV library would accept other spellings of them too.
 pub data BillingRow {
@@ -44,12 +44,18 @@ fn BillingRow.term(self) -> Term {
   Term { status: @status, starts, ends }
 }
 
-pub fn BillingRow.judged(self, as_of: Date?) -> Subscription {
-  state = match as_of {
-    some(day) => @term().state_on(day)
-    none if @starts is none and @ends is none => @status.undated
-    none => fail Mistake.no_day_to_judge
+pub fn BillingRow.judged(self, as_of: Date?, settle: SettleDays) -> Subscription {
+  day = as_of else {
+    if @starts is not none or @ends is not none { fail Mistake.no_day_to_judge }
+    return Subscription { line: @line, family: @family, bundle: @bundle, state: @status.undated }
   }
 
-  Subscription { line: @line, family: @family, bundle: @bundle, state }
+  term = @term()
+  Subscription {
+    line: @line,
+    family: @family,
+    bundle: @bundle,
+    state: term.state_on(day),
+    change: term.change_near(day, settle),
+  }
 }

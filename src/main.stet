@@ -8,6 +8,7 @@ import ./billing
 import ./catalog
 import ./csv_rows { RowCount }
 import ./network
+import ./term { SettleDays }
 
 // Compares what customers have bought with what the network has switched on, and lists the repairs.
 data Options {
@@ -18,10 +19,15 @@ data Options {
   billing_rows: RowCount?,  // stop unless billing's export has N rows after its heading
   network_rows: RowCount?,  // stop unless the network's export has N rows after its heading
   as_of: Date?,             // the day to judge, as YYYY-MM-DD, which is needed if billing has dates
-}
+  // wait if a line changes fewer than DAYS days from that day (0 to 365, default 0)
+  settle: SettleDays?,
+} where settle is none or as_of is not none, "--settle needs --as-of"
 
 Options is cli.Cli {
-  billing_rows as "--billing-rows N", network_rows as "--network-rows N", as_of as "--as-of DATE"
+  billing_rows as "--billing-rows N",
+  network_rows as "--network-rows N",
+  as_of as "--as-of DATE",
+  settle as "--settle DAYS"
 }
 
 type Failure = bad_input(Text) | lost_output(Text)
@@ -44,7 +50,10 @@ fn audit_files(options: Options) -> Audit {
   catalog_text = read_input(options.catalog, options.repairs)
   offers = catalog.parse(catalog_text) catch e { fail invalid(options.catalog, "{e}") }
   billing_text = read_input(options.billing, options.repairs)
-  billed = billing.parse(billing_text, offers, options.billing_rows, options.as_of) catch e {
+  settle = options.settle else 0
+  billed = billing.parse(
+    billing_text, offers, options.billing_rows, options.as_of, settle,
+  ) catch e {
     fail invalid(options.billing, "{e}")
   }
 

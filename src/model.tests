@@ -7,6 +7,7 @@ import ./audit
 import ./billing
 import ./catalog
 import ./network
+import ./term { SettleDays }
 
 const switches: List<Text> = ["a", "b", "c", "d"]
 const features: List<Text> = switches + ["gb", "pooled"]
@@ -41,7 +42,14 @@ fn Sale.is_active(self) -> Bool { @state() is "active" | "suspended" }
 
 // A line's features, each with its "amount,pool" cells.
 type Live = Map<Text, Text>
-data World { offers: Map<Text, Offer>, sales: List<Sale>, live: Map<Text, Live>, is_dated: Bool }
+
+data World {
+  offers: Map<Text, Offer>,
+  sales: List<Sale>,
+  live: Map<Text, Live>,
+  is_dated: Bool,
+  settle: SettleDays,
+}
 
 fn Offer.has(self, feature: Str) -> Bool { (@grants + @allowances.keys()).has(feature) }
 
@@ -73,6 +81,7 @@ fn random_world(edit rng: Rng, is_dated: Bool, may_suspend: Bool) -> World {
     sales: [],
     live: Map(),
     is_dated,
+    settle: if is_dated and rng.below(2) == 0 { rng.below(6) } else { 0 },
   }
 
   families: List<Text> = ["", "lee", "lee", "kim"]
@@ -113,7 +122,7 @@ fn World.audited(self) -> audit.Audit {
   }
 
   as_of = if @is_dated { Date.parse(date(0)) } else { none }
-  audit.run(billing.parse(billed, offers, as_of: as_of), network.parse(settings))
+  audit.run(billing.parse(billed, offers, as_of: as_of, settle: @settle), network.parse(settings))
 }
 
 fn World.families(self, line: Str) -> Set<Text> {
@@ -181,8 +190,16 @@ fn World.granting(self, line: Str, state: Str, feature: Str) -> List<Sale> {
 }
 
 // What the report says of a line that isn't held, if it has to be left alone.
-fn World.left_alone(self, line: Str) -> List<Text>? {
-  if not @sales_of(line).any(sale => sale.state() == "suspended") { return none }
+fn World.left_alone(self, line: Str, wanted: Live) -> List<Text>? {
+  sales = @sales_of(line)
+  if not sales.any(sale => sale.state() == "suspended") {
+    if @live[line] == wanted { return none }
+    changes = sales.filter_map(sale => sale.starts)
+      + sales.filter_map(sale => sale.ends).map(last => last + 1)
+    latest = try changes.filter(day => -@settle < day < @settle).max()
+    return ["{line}: waiting for a change on {date(latest)}"]
+  }
+
   still_on = features.sorted().filter(feature => {
     @live[line].has(feature)
       and not @granting(line, "suspended", feature).is_empty()
@@ -370,7 +387,7 @@ fn World.check_line(self, line: Str, found: audit.Audit) {
   expect is_held == not can_all_start(bought, wanted, live)
   if is_held { return }
   said = section(found.report, line)
-  if @left_alone(line) is some(expected) {
+  if @left_alone(line, wanted) is some(expected) {
     expect said == expected and rows.is_empty()
     return
   }
@@ -420,7 +437,7 @@ fn setting_in_words(cells: Str) -> Text {
 fn World.check_report(self, found: audit.Audit) {
   rows = found.repair_list.lines()[1..]
   report = found.report.lines()
-  var line = "", repaired = 0, held = 0, suspended = 0, at = 0, is_repairing = false
+  var line = "", repaired = 0, held = 0, suspended = 0, waiting = 0, at = 0, is_repairing = false
   for text in report[..report.size - 1] {
     if not text.starts_with("  ") {
       next = text.cut(':').0
@@ -430,7 +447,8 @@ fn World.check_report(self, found: audit.Audit) {
       match text.trim_prefix("{line}: ") {
         "to repair" => repaired += 1
         "suspended" => suspended += 1
-        else => held += 1
+        "held for a person" => held += 1
+        else => waiting += 1
       }
     } else if is_repairing {
       expect rows[at].starts_with("{at + 1},{line},")
@@ -442,9 +460,10 @@ fn World.check_report(self, found: audit.Audit) {
   known = lines.count(name => not @live[name].is_empty() or @sales.any(sale => sale.line == name))
   expect at == rows.size and found.held_lines == held
   expect report[report.size - 1]
-    == "{known.with_noun("line", "lines")}: {known - repaired - held - suspended} right, "
+    == "{known.with_noun("line", "lines")}: {known - repaired - held - suspended - waiting} right, "
       + "{repaired} to repair in {at.with_noun("step", "steps")}, {held} held"
       + (if suspended > 0 { ", {suspended} suspended" } else { "" })
+      + (if waiting > 0 { ", {waiting} waiting" } else { "" })
 }
 
 test "applying the repair list gives each line what it bought, safely" (seed: u64) {

@@ -3,6 +3,7 @@ import time { Date }
 import ./catalog { Catalog }
 import ./network { Settings }
 import ./subscription { Subscription }
+import ./term { ChangeDay }
 
 pub data Start { bundle: Text, day: Date }
 
@@ -10,7 +11,8 @@ pub data Start { bundle: Text, day: Date }
 pub type Standing {
   active: Set<Text> = Set(),  // bundles, by name
   suspended: Set<Text> = Set(),
-  upcoming: Map<Text, Date> = Map(),  // with the soonest day that each starts on
+  upcoming: Map<Text, Date> = Map(),       // with the soonest day that each starts on
+  pub readonly change: ChangeDay? = none,  // the latest that's too near for a repair
 }
 
 pub fn Standing.new() -> Standing { Standing {} }
@@ -24,6 +26,8 @@ pub fn Standing.add(edit self, row: Subscription) {
     }
     :ended => {}
   }
+
+  if row.change is some(day) and not (@change is some(later) and later >= day) { @change = day }
 }
 
 pub fn Standing.is_suspended(self) -> Bool { not @suspended.is_empty() }

@@ -7,9 +7,15 @@ import ./account { Account, Purchase }
 import ./catalog { Catalog }
 import ./names { LineName, Name }
 import ./network { Setting }
-import ./term { State }
+import ./term { ChangeDay, State }
 
-pub data Subscription { line: LineName, family: Name?, bundle: Name, state: State }
+pub data Subscription {
+  line: LineName,
+  family: Name?,
+  bundle: Name,
+  state: State,
+  change: ChangeDay? = none,  // its latest change that's too near for a repair
+}
 
 pub spec fn is_member(rows: [Subscription], line: Text, family: Text) -> Bool {
   any row in rows {
