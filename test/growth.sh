@@ -3,10 +3,11 @@
 set -eu
 
 # Runs the built program on the three files, and compares the exit code and the report's last line.
+# Any options come third.
 expect_in_time() {
   code=0
   timeout 20 "$PROGRAM" --catalog catalog.json --billing billing.csv --network network.csv \
-    --repairs repairs.csv > report.txt || code=$?
+    --repairs repairs.csv ${3:-} > report.txt || code=$?
   test "$code" != 124 || { echo "$1: too slow"; exit 1; }
   found="$code: $(tail -n 1 report.txt | tr -d ,)"
   test "$found" = "$2" || { echo "$1: expected '$2', but got '$found'"; exit 1; }
@@ -82,3 +83,25 @@ with_many_add_ons "each excludes an old one" '' '"excludes": ["old#"]' yes
 with_many_add_ons "each is excluded by a stray" '"excludes": ["new#"]' '' no
 with_many_add_ons "each requires the next" '"requires": ["old@"]' '"requires": ["new@"]' yes
 with_many_add_ons "each excludes part of a chain" '"requires": ["old@"]' '"excludes": ["old#"]' yes
+
+# Every line of one company buys a shared bundle, so each has all of those rows. Takes the case's
+# name, their status, the earliest year that they start in, the options, and what's expected.
+with_one_family() {
+  cp "$(dirname "$0")/../example/catalog.json" catalog.json
+  awk -v status="$2" -v year="$3" 'BEGIN {
+    print "line,family,bundle,status,starts,ends" > "billing.csv"
+    print "line,feature,amount,pool" > "network.csv"
+    for (line = 0; line < 50000; line++) {
+      starts = sprintf("%04d-%02d-%02d", year + line % 25, 1 + line % 11, 1 + line % 27)
+      print line ",company,basic,active,," > "billing.csv"
+      print line ",company,family_20," status "," starts ",9999-12-31" > "billing.csv"
+      print line ",sms,,\n" line ",data,,\n" line ",data_gb,2," > "network.csv"
+      print line ",family_gb,20,company" > "network.csv"
+    }
+  }'
+  expect_in_time "$1" "0: 50000 lines: 0 right $5" "--as-of 2027-01-08 $4"
+}
+
+with_one_family "suspended" suspended 2000 "" "0 to repair in 0 steps 0 held 50000 suspended"
+with_one_family "early" active 2028 "" "50000 to repair in 50000 steps 0 held"
+with_one_family "waiting" active 2010 "--settle 365" "0 to repair in 0 steps 0 held 50000 waiting"
