@@ -17,9 +17,14 @@ pub data Subscription {
   change: ChangeDay? = none,  // its latest change that's too near for a repair
 }
 
+// The rules about what a line has bought treat a suspended row as an active one.
+spec fn Subscription.is_in_force(self) -> Bool {
+  @state is not :ended and @state is not :upcoming(_)
+}
+
 pub spec fn is_member(rows: [Subscription], line: Text, family: Text) -> Bool {
   any row in rows {
-    row.line == line and row.state.is_current() and row.family == family
+    row.line == line and row.is_in_force() and row.family == family
   }
 }
 
@@ -40,7 +45,7 @@ pub spec fn applies(catalog: Catalog, rows: [Subscription], row: Subscription, l
     and is_member(rows, line, family)
     and is_shared_bundle(catalog, row.bundle)
 
-  row.state.is_current() and (row.line == line or reaches_line)
+  row.is_in_force() and (row.line == line or reaches_line)
 }
 
 // Whether the row once applied to the line. Either it has ended, or the line has left its family.
@@ -53,14 +58,14 @@ pub spec fn has_lapsed(
   was_shared = row.family is some(family)
     and has_joined(rows, line, family)
     and is_shared_bundle(catalog, row.bundle)
-    and (row.state is :ended or (row.state.is_current() and not is_member(rows, line, family)))
+    and (row.state is :ended or (row.is_in_force() and not is_member(rows, line, family)))
 
   was_shared or (row.state is :ended and row.line == line)
 }
 
 // Whether the row pays for an unknown bundle, or for a shared one with no family to share it.
 pub spec fn is_doubtful(catalog: Catalog, row: Subscription) -> Bool {
-  row.state.is_current()
+  row.is_in_force()
     and (not catalog.bundles.has(row.bundle)
       or (is_shared_bundle(catalog, row.bundle) and row.family is none))
 }

@@ -17,7 +17,25 @@ pub table Status | undated: State {
 pub data Term { status: Status, starts: Date? = none, ends: Date? = none }
   where not (starts is some(first) and ends is some(last) and last < first)
 
+spec fn Term.is_paid_on(self, day: Date) -> Bool {
+  (@starts else day) <= day <= (@ends else day) and (@ends is not none or @status is not :ended)
+}
+
 pub fn Term.state_on(self, day: Date) -> State {
+  claim (result is :ended)
+    == ((@ends is some(last) and last < day) or (@status is :ended and @ends is none))
+  claim every first: Date {
+    (result == :upcoming(first)) == (result is not :ended and @starts == first and day < first)
+  }
+
+  claim if result is :active | :suspended { (result is :suspended) == (@status is :suspended) }
+
+  // No paid day is lost, even if the bundle is cancelled, and no other day is given.
+  claim result.is_current() == @is_paid_on(day)
+
+  // Without dates, the day makes no difference.
+  claim if @starts is none and @ends is none { result == @status.undated }
+
   has_ended = if @ends is some(last) { day > last } else { @status is :ended }
   if has_ended { return :ended }
   if @starts is some(first) and day < first { return :upcoming(first) }
@@ -37,8 +55,23 @@ pub fn change_date(day: ChangeDay) -> Text {
   }
 }
 
+spec fn Term.changes_on(self, day: Int) -> Bool {
+  (@starts is some(first) and day == first.day_number())
+    or (@ends is some(last) and day - 1 == last.day_number())
+}
+
 // The row's latest change that's fewer than `settle` days before or after the day.
 pub fn Term.change_near(self, day: Date, settle: SettleDays) -> ChangeDay? {
+  claim if result is some(change) {
+    @changes_on(change) and -settle < change - day.day_number() < settle
+  }
+
+  claim every other: Int {
+    if @changes_on(other) and -settle < other - day.day_number() < settle {
+      result is some(change) and other <= change
+    }
+  }
+
   today = day.day_number()
   if @ends is some(last) and (last.day_number() + 1 - today).abs() < settle {
     return last.day_number() + 1
