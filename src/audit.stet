@@ -6,7 +6,7 @@ import ./explanation { Explanation, explain }
 import ./names { LineName }
 import ./network { Settings }
 import ./steps { Step, setting_after }
-import ./subscription { is_as_billed, is_in_doubt, is_paid_for }
+import ./subscription { is_as_billed, is_in_doubt, is_paid_for, rows_of }
 import ./term { ChangeDay, change_date }
 
 // `report` is for people, and `repair_list` is CSV for whatever applies the repairs.
@@ -48,11 +48,49 @@ fn examine(billing: Billing, line: LineName, live: Settings) -> Finding {
       and is_paid_for(billing.catalog, billing.rows, line, step.feature))
   }
 
-  // The decision is passed on as it is, so its claims about order and about holds apply here too.
+  // No repair undoes a bar, or races with a change.
+  claim every row in rows_of(billing.catalog, billing.rows, line) {
+    if row.state is :suspended or row.change is not none { result is not :repairs(_) }
+  }
+
+  claim if result is not :held(_) {
+    (result is :suspended(_))
+      == any row in rows_of(billing.catalog, billing.rows, line) { row.state is :suspended }
+  }
+
+  claim if result is :suspended(still_on) {
+    every feature: Text {
+      granting = rows_of(billing.catalog, billing.rows, line)
+      still_on.has(feature)
+        == (live.has(feature)
+          and (any row in granting {
+            row.state is :suspended and row.grants(billing.catalog, feature)
+          })
+          and not (any row in granting {
+            row.state is :active and row.grants(billing.catalog, feature)
+          }))
+    }
+  }
+
+  // A line waits only for a change of its own, and for the latest that's near.
+  claim if result is :waiting(latest) {
+    (any row in rows_of(billing.catalog, billing.rows, line) { row.change == latest })
+      and every row in rows_of(billing.catalog, billing.rows, line) {
+        if row.change is some(day) { day <= latest }
+      }
+  }
+
+  // Unless the line is left alone, the decision is passed on as it is, so its claims about order
+  // and about holds apply here too.
   claim if billing.account(line) returns account
       and decide(billing.catalog, account, live) returns decided {
     if decided is :repair(steps) {
-      result is :suspended(_) | :waiting(_) or (result is not :held(_) and result.steps() == steps)
+      match result {
+        :right | :repairs(_) => result.steps() == steps
+        :held(_) => false
+        :suspended(_) => true
+        :waiting(_) => not steps.is_empty()
+      }
     } else {
       result is :held(_)
     }
@@ -61,6 +99,17 @@ fn examine(billing: Billing, line: LineName, live: Settings) -> Finding {
   claim if billing.account(line) returns account and result is :repairs(repairs) {
     every repair in repairs {
       (repair.explanation.cause is :plan_change) == explanation.is_plan_change(account, repair.step)
+    }
+  }
+
+  claim if result is :repairs(repairs) {
+    every repair in repairs {
+      if repair.explanation.cause is not :plan_change {
+        (repair.explanation.cause is :early)
+          == any row in rows_of(billing.catalog, billing.rows, line) {
+            row.state is :upcoming(_) and row.grants(billing.catalog, repair.step.feature)
+          }
+      }
     }
   }
 

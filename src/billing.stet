@@ -10,7 +10,7 @@ import ./names { LineName }
 import ./standing { Standing }
 import ./subscription {
   Subscription, applies, has_active_purchases, has_ended_purchases, has_doubtful_member, has_joined,
-  has_lapsed, is_doubtful, is_in_doubt, is_member, is_shared_bundle,
+  has_lapsed, is_doubtful, is_in_doubt, is_member, is_shared_bundle, is_shared_with, rows_of,
 }
 import ./term { SettleDays }
 
@@ -71,6 +71,19 @@ spec fn is_gathered(catalog: Catalog, rows: [Subscription], families: Map<Text, 
     })
 }
 
+spec fn has_every_share(
+  catalog: Catalog,
+  rows: [Subscription],
+  standings: Map<Text, Standing>,
+) -> Bool {
+  every name: Text {
+    match standings.get(name) {
+      some(standing) => identical(standing.rows, rows.filter(row => is_share(catalog, row, name)))
+      none => every row in rows { not is_share(catalog, row, name) }
+    }
+  }
+}
+
 pub type Billing {
   pub readonly rows: ProofOnly<List<Subscription>>,
   pub readonly catalog: Catalog,
@@ -81,6 +94,7 @@ pub type Billing {
 }
   claim is_grouped(@rows, @by_line)
   claim is_gathered(@catalog, @rows, @families)
+  claim has_every_share(@catalog, @rows, @family_standings)
   claim every family: Text {
     @family_doubts.has(family) == has_doubtful_member(@catalog, @rows, family)
   }
@@ -183,8 +197,12 @@ fn gather_doubts(by_line: ByLine, catalog: Catalog) -> Map<Text, Doubt> {
 
 // A large family's shared rows are gone through once here, and not again for each of its lines.
 fn gather_standings(rows: [Subscription], catalog: Catalog) -> Map<Text, Standing> {
+  claim has_every_share(catalog, rows, result)
+
   var standings = Map<Text, Standing>()
-  for row in rows {
+  for at, row in rows {
+    invariant has_every_share(catalog, rows[..at], standings)
+
     if row.family is some(name) and is_shared(row, catalog) {
       standings.get_or_insert(name, Standing()).add(row)
     }
@@ -418,12 +436,24 @@ pub fn Billing.account(self, line: LineName) -> Account {
 
 // Sums up the line's own rows, and those of the shared bundles that name its family.
 pub fn Billing.standing(self, line: LineName, family: Text?) -> Standing {
+  proved require every name: Text { (family == name) == is_member(@rows, line, name) }
+
+  claim identical(result.rows, rows_of(@catalog, @rows, line))
+
   var standing = if family is some(name) and @family_standings.get(name) is some(shared) {
     copy shared
   } else {
     Standing()
   }
 
-  for row in @by_line[line] { standing.add(row) }
+  spec shares = standing.rows
+  prove identical(shares, @rows.filter(row => is_shared_with(@catalog, @rows, row, line)))
+  own = @by_line[line]
+  for at, row in own {
+    invariant identical(standing.rows, shares + own[..at])
+
+    standing.add(row)
+  }
+
   standing
 }

@@ -69,6 +69,7 @@ pub spec fn is_plan_change(account: Account, step: Step) -> Bool {
 // `start` is when an upcoming bundle will next grant the step's feature, if any will.
 pub fn explain(account: Account, step: Step, start: Start? = none) -> Explanation {
   claim (result.cause is :plan_change) == is_plan_change(account, step)
+  claim (result.cause is :early) == (start is not none and not is_plan_change(account, step))
 
   (active, ended) = (granting(account.active, step.feature), granting(account.ended, step.feature))
   if delivers(step.change) or not ended.is_empty() {

@@ -172,3 +172,26 @@ pub spec fn is_as_billed(
 
   is_paid_for(catalog, rows, line, feature) and has_right_amount and has_right_pool
 }
+
+pub spec fn is_shared_with(
+  catalog: Catalog,
+  rows: [Subscription],
+  row: Subscription,
+  line: Text,
+) -> Bool {
+  row.family is some(family)
+    and is_member(rows, line, family)
+    and is_shared_bundle(catalog, row.bundle)
+}
+
+// A line's rows are those of the shared bundles that name its family, and its own, in any state.
+// One that's both is listed twice, so these aren't for counting.
+pub spec fn rows_of(catalog: Catalog, rows: [Subscription], line: Text) -> [Subscription] {
+  rows.filter(row => is_shared_with(catalog, rows, row, line))
+    + rows.filter(row => row.line == line)
+}
+
+pub spec fn Subscription.grants(self, catalog: Catalog, feature: Text) -> Bool {
+  catalog.bundles.get(@bundle) is some(bundle)
+    and (bundle.grants.has(feature) or bundle.allowances.has(feature))
+}
