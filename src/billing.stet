@@ -324,6 +324,10 @@ fn Billing.ended_shares(self, name: Text, has_left: Bool) -> List<Text> {
     family.active.has(bundle) == any row in @rows { shares(@catalog, row, name, bundle) }
   }
 
+  prove every bundle: Text {
+    family.ended.has(bundle) == any row in @rows { shared_once(@catalog, row, name, bundle) }
+  }
+
   if has_left { family.ended.keys() + family.active.keys() } else { family.ended.keys() }
 }
 
@@ -355,6 +359,10 @@ fn Billing.ended_bundles(self, line: LineName, current: Text?) -> Set<Text> {
   }
 
   names = joined.keys()
+  prove every row in own {
+    row.line == line and any other in @rows { identical(other, row) }
+  }
+
   prove every name: Text { names.has(name) == has_joined(@rows, line, name) }
   for at, name in names {
     invariant every bundle: Text {
