@@ -26,7 +26,7 @@ That saves [this repair list](example/repairs.csv), and prints:
 
 | Exit code | Meaning |
 |-|-|
-| 0 | The list is saved, and no line is held. |
+| 0 | The list is saved, and no line is held. Some may be suspended or waiting. |
 | 1 | The list is saved, and some lines are held for a person. |
 | 2 | An option or an input is wrong, and there's no report. Any earlier list is left as it was, so don't apply it again. |
 | 3 | The list or the report couldn't be written, and the message says which. If it was the list, any earlier one is still there, so don't apply it again. |
@@ -45,7 +45,7 @@ All are UTF-8, and [example/](example) has one of each. Names are matched exactl
 | `excludes` | Features that the line mustn't have. |
 | `shared` | If `true`, the whole bundle applies to every line of the family, with its requirements and exclusions. |
 
-**Billing** is CSV with `line,family,bundle,status`, and a row for each subscription. The status is `active` or `ended`. A line is in the family that its active rows name, if any. Ended rows grant nothing, but tell a half-finished plan change from a stray feature.
+**Billing** is CSV with `line,family,bundle,status`, and a row for each subscription. It may also have [dates](#dates-and-suspensions). The status is `active`, `suspended` or `ended`. A line is in the family that its active rows name, if any. Ended rows grant nothing, but tell a half-finished plan change from a stray feature.
 
 **The network** is CSV with `line,feature,amount,pool`, and a row for each feature that's on. A switch leaves the last two blank. For a pool, each member's row has the pool's total and the family's name.
 
@@ -54,7 +54,7 @@ All are UTF-8, and [example/](example) has one of each. Names are matched exactl
 
     linecheck: billing.csv: expected 2 rows, found 1
 
-Every row after the heading counts once, whether it's active, ended or a repeat, and even if a quoted cell has a line break. Empty lines don't count.
+Every row after the heading counts once, whatever its state, and even if it's a repeat or a quoted cell has a line break. Empty lines don't count.
 
 A line's name, in either export, may hold only the ASCII characters from space to `~`. Any other, such as a zero-width space, could make one line look like two, so it stops the run with code 2:
 
@@ -65,8 +65,47 @@ Some damage still gets through:
 - A count can't see a cut inside the last row's last cell.
 - Names of families, bundles and features needn't be ASCII, so a lookalike family name is still another family.
 
+## Dates and suspensions
+Billing may have the columns `starts` and `ends`: the first and last paid days, as YYYY-MM-DD. A blank or missing one sets no limit. If it has any date, give the day to judge with `--as-of DATE`. The clock is never used. For [this export](example/dated_billing.csv):
+
+    out/linecheck --catalog example/catalog.json --billing example/dated_billing.csv \
+      --network example/network.csv --repairs repairs.csv \
+      --billing-rows 12 --network-rows 20 --as-of 2027-01-08 --settle 2
+
+it prints:
+
+    555-0102: suspended
+      still on: data, data_gb, sms
+    555-0103: waiting for a change on 2027-01-08
+    555-0104: to repair
+      1. switch off hotspot (early: plus starts on 2027-02-01)
+    555-0105: to repair
+      2. switch off sms (half-finished plan change: left over from basic)
+    5 lines: 1 right, 2 to repair in 2 steps, 0 held, 1 suspended, 1 waiting
+
+Line 555-0101 is right, since its cancelled `travel` is paid to the month's end. The first of these that fits gives a row's state on the day:
+
+| State | When |
+|-|-|
+| ended | The day is after `ends`, or the status is `ended` and there's no `ends`. |
+| upcoming | The day is before `starts`. |
+| suspended | The status is `suspended`. |
+| active | Otherwise. |
+
+Outside this section, "active" and "ended" mean these states, and a suspended row counts as active. An upcoming row is billing's record of its line, but grants nothing, puts the line in no family, holds no line and doesn't affect the order of steps.
+
+A line's rows are its own, and those of the shared bundles that name its family on that day.
+
+- **Early.** A step that would be stray has the cause `early`, in the list too, if one of the line's upcoming rows grants its feature. The report names the bundle that starts soonest, and on a tie the first by name. For the order of steps, the feature is still stray.
+- **Suspended.** Another team bars these lines, so a line with a suspended row gets no steps, and is always reported. `still on` lists the features that are on, and that its suspended rows grant and its active ones don't.
+- **Waiting.** A row in any state changes on `starts`, and on the day after `ends`. With `--settle DAYS`, a line that would get steps gets none if one of its rows changes fewer than DAYS days before or after the day judged. The report gives the latest such change. DAYS is from 0 to 365, and is 0 if it's not given.
+
+Held comes before suspended, and suspended before waiting.
+
+The run stops with code 2 for a date that isn't a real day in that form, `ends` before `starts`, a date column that's there twice, a wrong DAYS, or a date or `--settle` without `--as-of`.
+
 ## The repair list
-Apply each line's steps in order, and stop that line if one fails. `on` and `adjust` give the new setting, and `adjust` changes it in place.
+Apply each line's steps in order, and stop that line if one fails. `on` and `adjust` give the new setting, and `adjust` changes it in place. A step's cause is `plan_change`, `early` or `stray`.
 
 1. Missing features come on, each after its prerequisites. Those are what every active bundle that grants it requires. An allowance only has to be on, and may not have been adjusted yet.
 2. Allowances are adjusted, with raises before cuts.
@@ -74,7 +113,7 @@ Apply each line's steps in order, and stop that line if one fails. `on` and `adj
 
 An unbought feature that's in a new one's way goes off just before the new one comes on, and the unbought features that rely on it go off first. That waits until nothing else can come on freely. It's in the way if:
 - one of the line's active or ended bundles grants either of the two, and excludes the other
-- or it's stray, as none of those bundles grants it, and any bundle in the catalog grants it and excludes the new feature. It's still explained as stray, and this never holds a line.
+- or it's stray, as none of those bundles grants it, and any bundle in the catalog grants it and excludes the new feature. It's still explained as stray or early, and this never holds a line.
 
 Nobody can know which bundle a stray feature came from, so that second rule is a guess. The feature goes off early even if it really came from a bundle with no such exclusion. And the rule goes no further: a bundle that's neither active nor ended for the line doesn't count merely because it grants the new feature, or for a leftover that an ended bundle grants. In those cases the new feature comes on while the old one is still on.
 
@@ -89,7 +128,11 @@ A line is held, and gets no steps, if:
 
 **Checked as each row is read:** a line's name is printable ASCII. The repair list's rows have a type that takes no other name (src/names.stet).
 
-The other proofs are about one line at a time. They start from the catalog, billing's rows and the line's live settings, once those have been read. They end at the line's steps, each with its cause, or at its being held.
+**Proved of one row's status and dates** (src/term.stet):
+- Its state is the one in the table above. So it's active or suspended on exactly its paid days, and without dates the day makes no difference.
+- A change is found exactly when one is fewer than DAYS days away, and it's the latest of those.
+
+The other proofs are about one line at a time. They start from the catalog, billing's rows with those states and changes, and the line's live settings, once those have been read. They end at the line's steps, each with its cause, or at its being held, suspended or waiting.
 
 **Proved of what a line has bought** (src/billing.stet, by the rules in src/subscription.stet):
 - It has its own active subscriptions and the shared ones of its family, and no others. Each row counts once, whoever pays.
@@ -98,28 +141,34 @@ The other proofs are about one line at a time. They start from the catalog, bill
 **Proved of the holds** (src/audit.stet and src/decision.stet):
 - A line is held exactly when one of the four reasons above applies, and then it has no steps.
 
-**Proved of any other line's steps** (the same two files, by the rules in src/rules.stet):
+**Proved of suspended and waiting lines** (src/audit.stet):
+- A line gets no steps if any of its rows is suspended, or has a change that's near.
+- Unless it's held, it's suspended exactly when one of its rows is, and `still on` has exactly the features described above.
+- It waits only if it would otherwise get steps, and for the latest near change among its own and its family's shared rows.
+
+**Proved of any other line's steps** (src/audit.stet and src/decision.stet, by the rules in src/rules.stet):
 - They leave it with exactly the features that billing's rows pay for, with the right amounts and pool.
 - No step switches off a feature that's paid for, or touches one that's already right.
 - Each step finds its feature as it expects, and takes it straight to its final setting.
 - No step switches a feature on before its prerequisites, however indirect, or while an unbought feature is in its way, by either rule above.
 - An old feature stays on until all that's bought is on and adjusted, unless it's in a new one's way or relies on a feature that is. Then it goes off just before the new one comes on, once no missing feature can come on freely.
 - Allowances are adjusted after all the new features are on, with raises before cuts.
-- A step is put down to a plan change exactly when the line lacks something that's paid for, or an ended bundle granted the feature (src/explanation.stet).
+- A step is put down to a plan change exactly when the line lacks something that's paid for, or an ended bundle granted the feature (src/explanation.stet). Any other is early exactly when one of the line's upcoming rows grants the feature.
 
 **Checked on every run:** a feature goes off only after those that rely on it, however indirectly, unless they rely on each other. A library proposes that order, and src/surplus.stet checks it for each line. It's proved that the steps keep the rule if the check passes. If it ever failed, the command would stop with code 101 and save nothing.
 
 **Only tested:**
 - reading the three files, and refusing a catalog that makes no sense
+- reading and refusing dates, and judging every row by the `--as-of` and `--settle` that were given
 - what counts as a row, and that the right counts change nothing
 - the messages about a wrong count or a character in a name, and that no report is printed with them
 - going through every line, and writing its steps into the report and the repair list, with the totals and the exit code
-- the words that explain a step or a hold, and the names in them
+- the words that explain a step, a hold or a wait, and the names and dates in them, such as which bundle starts soonest
 - the order among steps that the rules above leave open, such as for features that rely on each other
 - saving the list whole or not at all
-- that it stays quick with a catalog of 10,000 bundles, or a line with 500 add-ons
+- that it stays quick with a catalog of 10,000 bundles, a line with 500 add-ons, or a family with 50,000 shared rows
 - that the command finishes without a crash, since the proofs only cover runs that do.
 
 One test makes up small worlds, applies the written list, and compares each step, each cause and the report with a separate model.
 
-Everything is kept in memory. A million lines that needed eight steps each took about 20 seconds and 2.2 GB.
+Everything is kept in memory. A million lines that needed eight steps each took about 20 seconds and 2.3 GB.

@@ -1,5 +1,5 @@
 #!/bin/sh
-# Runs the built program, $PROGRAM, on the README's example. It starts in an empty folder.
+# Runs the built program, $PROGRAM, on the README's examples. It starts in an empty folder.
 set -eu
 example=$(dirname "$0")/../example
 
@@ -10,3 +10,8 @@ code=0
 diff "$example/report.txt" report.txt
 diff "$example/repairs.csv" repairs.csv
 test "$code" = 1
+
+"$PROGRAM" --catalog "$example/catalog.json" --billing "$example/dated_billing.csv" \
+  --network "$example/network.csv" --repairs repairs.csv \
+  --billing-rows 12 --network-rows 20 --as-of 2027-01-08 --settle 2 > report.txt
+diff "$example/dated_report.txt" report.txt
