@@ -72,7 +72,7 @@ fn examine(billing: Billing, line: LineName, live: Settings) -> Finding {
     }
   }
 
-  // A line waits only for a change of its own, and for the latest that's near.
+  // A line waits only for a change to one of its rows, and for the latest that's near.
   claim if result is :waiting(latest) {
     (any row in rows_of(billing.catalog, billing.rows, line) { row.change == latest })
       and every row in rows_of(billing.catalog, billing.rows, line) {
