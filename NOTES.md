@@ -1,10 +1,11 @@
 # Notes
 
 ## Open questions
-None.
+1. **What if a kept feature is in the way of one that's paid for and off?** Say `--keep voice_3g`, on a line that has bought `hd_voice` and still lacks `volte`. Rule 12 forbids switching `voice_3g` off, and rule 2 forbids switching `volte` on beside it. For now the line is held with no steps, and the report names both features, though the ticket has it never mention a kept one. A suspended or waiting line gets no steps anyway, so it's reported as before.
+2. **Should what a kept feature relies on stay on too?** Say `--keep roaming`, on a line whose `plus` has ended. For now the unpaid `data` goes off, as rule 1 says, so `roaming` stays on and may not work. Keeping `data` as well avoids that.
 
 ## Rules that must always hold
-1. If my line is repaired, it ends with exactly what's paid for on the day judged, with my family's allowances.
+1. If my line is repaired, it ends with exactly what's paid for on the day judged, with my family's allowances, plus the kept features that it already had.
 2. Nothing is switched on before its prerequisite, while something that it excludes is on, or beside a stray feature that excludes it by README.md's rule.
 3. A feature that's paid for on the day judged, by any of my bundles, is never switched off, even for a moment.
 4. What's already right on my line is left alone.
@@ -15,17 +16,25 @@ None.
 9. No step is ever for a line whose name has a character outside printable ASCII.
 10. No step touches my line while it's suspended or waiting.
 11. With no dates and no suspended rows, the report, the list and the exit code are the same on any day, and with any `--settle`.
+12. No step ever switches off a feature that I asked to keep.
+13. Without `--keep`, nothing is kept, and no line is held for a kept feature.
 
 ## Other rules
 The owner has decided these:
-- A line that billing has never heard of is held, since a billing export that was cut short would otherwise disconnect paying customers. A line whose subscriptions have all ended is switched off.
+- A line that billing has never heard of is held, since a billing export that was cut short would otherwise disconnect paying customers. A line whose subscriptions have all ended is switched off, apart from its kept features.
 - "Excludes" is a sales rule, and also means that the network can't run both. The old feature goes off just before the new one comes on, so there's a short gap in it and in what relied on it.
 - A bundle that's billed twice is two purchases, so its allowances count twice.
-- Billing manages all of the network's features. One that the catalog doesn't list is stray, and is switched off.
+- Billing manages all of the network's features but those that `--keep` names. Any other that the catalog doesn't list is stray, and is switched off.
+- A kept feature that's on and isn't paid for stays as it is, with its amount and pool, and gets no step. A line with nothing else wrong is right, and doesn't wait.
+- Keeping isn't buying: it switches nothing on, meets no requirement and lifts no hold. A kept feature that's paid for is switched on or adjusted like any other.
+- A kept name is matched exactly, may be repeated and needn't be known anywhere. An empty one stops the run.
 - If a family's payer is held for a contradiction, the others are each judged alone, and keep the shared bundles that are billed.
 - A row's status is `active`, `suspended` or `ended`, and any other stops the run.
 - The day judged comes only from `--as-of`, and never from the clock.
 - A feature that two active bundles grant waits for the requirements of both, and a circle holds the line.
+- A `suspended` row that has ended or hasn't started doesn't suspend its line.
+- `--settle 0` needs `--as-of` too.
+- A suspended line is held if its missing features require each other, though it would get no steps anyway.
 - A required allowance only has to be on.
 - An allowance that's on with no amount is unlimited, so giving it an amount is a cut.
 
@@ -37,17 +46,17 @@ The rest are the program's own choices:
 - A line that's held for being in two families still shares its bundles, each with the family on its row.
 - A missing feature waits for its indirect prerequisites even if the feature between them is already on.
 - A leftover relies on what its ended bundles require. A stray feature relies on what any bundle in the catalog that grants it requires, so it may go off early with a feature that it never needed.
-- An unbought feature relies on another indirectly only through features that are on and unbought too.
+- An unbought feature relies on another indirectly only through features that are on and unbought too, whether or not they're kept.
 - Unbought features that rely on each other go off in the order of their names.
 - An allowance of 0 is a feature that's on.
 - A change of pool is a cut only if the amount falls.
 - The network may repeat a row, but two different settings for a line's feature stop the run.
 - CSV columns may come in any order. Other columns, and spaces and tabs around a cell, are ignored, even around a line's name. A needed column or a date column that's there twice stops the run.
+- A kept name isn't trimmed or split at commas, so one with spaces around it matches nothing.
 - The message about a wrong row count gives its numbers without commas, as the option takes them.
 - A message about a row that spans several lines of the file gives the first of them.
 - Dates run from 0000-01-01 to 9999-12-31. A row that ends on the last of those changes on a day that's reported as 10000-01-01.
-- `--settle 0` needs `--as-of` too. Date columns that are all blank don't.
-- A suspended line is held if its missing features require each other, though it would get no steps anyway.
+- Date columns that are all blank don't need `--as-of`.
 - An upcoming bundle that isn't in the catalog makes no step early, but its own line still waits for it.
 - Lines are reported in the order of their names, and those that are right are only counted.
 - The repair list is written for programs, so its cells aren't guarded against a spreadsheet's formulas.
