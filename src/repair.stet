@@ -295,9 +295,9 @@ fn is_cut(from: Setting, to: Setting) -> Bool {
 }
 
 // The features that stay on, split by whether their allowances are cut.
-data Kept { uncut: List<Text>, cut: List<Text> }
+data Staying { uncut: List<Text>, cut: List<Text> }
 
-spec fn Kept.is_sound(self, live: Settings, wanted: Settings) -> Bool {
+spec fn Staying.is_sound(self, live: Settings, wanted: Settings) -> Bool {
   (every feature: Text {
     (@uncut.has(feature) or @cut.has(feature)) == (live.has(feature) and wanted.has(feature))
   })
@@ -305,13 +305,13 @@ spec fn Kept.is_sound(self, live: Settings, wanted: Settings) -> Bool {
     and (every feature in @cut { is_cut(live[feature], wanted[feature]) })
 }
 
-fn kept_features(live: Settings, wanted: Settings) -> Kept {
+fn staying_features(live: Settings, wanted: Settings) -> Staying {
   claim result.is_sound(live, wanted)
 
-  kept = wanted.keys().filter(feature => live.has(feature))
-  Kept {
-    uncut: kept.filter(feature => not is_cut(live[feature], wanted[feature])),
-    cut: kept.filter(feature => is_cut(live[feature], wanted[feature])),
+  staying = wanted.keys().filter(feature => live.has(feature))
+  Staying {
+    uncut: staying.filter(feature => not is_cut(live[feature], wanted[feature])),
+    cut: staying.filter(feature => is_cut(live[feature], wanted[feature])),
   }
 }
 
@@ -340,14 +340,14 @@ pub fn plan(catalog: Catalog, account: Account, live: Settings, wanted: Settings
   var draft = Draft { now: live }
   draft.switch_on_missing(job)
   spec started = draft.steps
-  kept = kept_features(live, wanted)
-  draft.adjust(job, kept.uncut)
+  staying = staying_features(live, wanted)
+  draft.adjust(job, staying.uncut)
   spec raised = draft.steps
-  draft.adjust(job, kept.cut)
+  draft.adjust(job, staying.cut)
   spec adjusted = draft.steps
   draft.switch_off(job, job.surplus.removal_order)
-  proof phases_keep_service_up(job, started, adjusted, draft.steps, kept.uncut + kept.cut)
-  proof phases_adjust_in_order(job, started, raised, adjusted, draft.steps, kept)
+  proof phases_keep_service_up(job, started, adjusted, draft.steps, staying.uncut + staying.cut)
+  proof phases_adjust_in_order(job, started, raised, adjusted, draft.steps, staying)
   prove every group: List<Text> { not is_deadlock(account, live, group) } by {
     if is_deadlock(account, live, group) {
       deadlock_stays_off(catalog, account, live, wanted, draft.steps, group)

@@ -76,12 +76,12 @@ proof fn phases_keep_service_up(
   started: [Step],
   adjusted: [Step],
   steps: [Step],
-  kept: [Text],
+  staying: [Text],
 ) {
   require only_starts_features(job, started), only_corrects(job.live, job.wanted, steps)
-  require adds_steps_for(started, adjusted, kept),
+  require adds_steps_for(started, adjusted, staying),
     adds_steps_for(adjusted, steps, job.surplus.removal_order)
-  require every feature in kept { job.wanted.has(feature) }
+  require every feature in staying { job.wanted.has(feature) }
   require every feature in job.surplus.removal_order { not job.wanted.has(feature) }
 
   claim keeps_service_up(job.catalog, job.account, job.live, steps)
@@ -101,12 +101,12 @@ proof fn phases_adjust_in_order(
   raised: [Step],
   adjusted: [Step],
   steps: [Step],
-  kept: Kept,
+  staying: Staying,
 ) {
   require only_starts_features(job, started), only_corrects(job.live, job.wanted, steps)
-  require kept.is_sound(job.live, job.wanted)
-  require adds_steps_for(started, raised, kept.uncut),
-    adds_steps_for(raised, adjusted, kept.cut),
+  require staying.is_sound(job.live, job.wanted)
+  require adds_steps_for(started, raised, staying.uncut),
+    adds_steps_for(raised, adjusted, staying.cut),
     adds_steps_for(adjusted, steps, job.surplus.removal_order)
   require every feature in job.surplus.removal_order { not job.wanted.has(feature) }
 
