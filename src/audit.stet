@@ -26,19 +26,19 @@ spec fn Finding.steps(self) -> [Step] {
 }
 
 // The claims here start from billing's rows, and join what's proved of billing and of the decision.
-fn examine(billing: Billing, line: LineName, live: Settings) -> Finding {
+fn examine(billing: Billing, line: LineName, live: Settings, keep: Set<Text>) -> Finding {
   claim if is_in_doubt(billing.catalog, billing.rows, line) { result is :held(_) }
 
-  // A line that's right or repaired ends up with exactly what's billed for it.
+  // A line that's right or repaired ends up with exactly what's billed for it, and any other kept
+  // feature as it was.
   claim if result is :right | :repairs(_) {
     every feature: Text {
-      is_as_billed(
-        billing.catalog,
-        billing.rows,
-        line,
-        feature,
-        setting_after(live, result.steps(), feature),
-      )
+      after = setting_after(live, result.steps(), feature)
+      if keep.has(feature) and not is_paid_for(billing.catalog, billing.rows, line, feature) {
+        after == live.get(feature)
+      } else {
+        is_as_billed(billing.catalog, billing.rows, line, feature, after)
+      }
     }
   }
 
@@ -83,7 +83,7 @@ fn examine(billing: Billing, line: LineName, live: Settings) -> Finding {
   // Unless the line is left alone, the decision is passed on as it is, so its claims about order
   // and about holds apply here too.
   claim if billing.account(line) returns account
-      and decide(billing.catalog, account, live) returns decided {
+      and decide(billing.catalog, account, live, keep) returns decided {
     if decided is :repair(steps) {
       match result {
         :right | :repairs(_) => result.steps() == steps
@@ -91,6 +91,12 @@ fn examine(billing: Billing, line: LineName, live: Settings) -> Finding {
         :suspended(_) => true
         :waiting(_) => not steps.is_empty()
       }
+    } else if decided is :obstructed(_) {
+      is_left_alone = any row in rows_of(billing.catalog, billing.rows, line) {
+        row.state is :suspended or row.change is not none
+      }
+
+      if is_left_alone { result is :suspended(_) | :waiting(_) } else { result is :held(_) }
     } else {
       result is :held(_)
     }
@@ -127,10 +133,12 @@ fn examine(billing: Billing, line: LineName, live: Settings) -> Finding {
   }
 
   standing = billing.standing(line, account.family)
-  match decide(billing.catalog, account, live) {
-    :repair(_) if standing.is_suspended() => :suspended(standing.still_on(billing.catalog, live))
+  match decide(billing.catalog, account, live, keep) {
+    // A kept feature is only an obstacle for a line that would get steps today.
+    :repair(_) | :obstructed(_) if standing.is_suspended() =>
+      :suspended(standing.still_on(billing.catalog, live))
     :repair([]) => :right
-    :repair(_) if standing.change is some(day) => :waiting(day)
+    :repair(_) | :obstructed(_) if standing.change is some(day) => :waiting(day)
     :repair(steps) => {
       repairs = steps.map(step => {
         start = standing.next_start(billing.catalog, step.feature)
@@ -142,6 +150,7 @@ fn examine(billing: Billing, line: LineName, live: Settings) -> Finding {
     }
     :contradictory(contradictions) => :held(contradictions.map(reason => "{reason}"))
     :deadlocked(deadlock) => :held(["{deadlock}"])
+    :obstructed(obstacles) => :held(obstacles.map(obstacle => "{obstacle}"))
   }
 }
 
@@ -191,7 +200,8 @@ fn Repair.row(self, number: Int, line: LineName) -> Row {
   }
 }
 
-pub fn run(billing: Billing, network: Map<LineName, Settings>) -> Audit {
+// No step switches off a feature that's in `keep`.
+pub fn run(billing: Billing, network: Map<LineName, Settings>, keep: Set<Text> = Set()) -> Audit {
   var lines = (billing.lines() + network.keys()).sorted()
   lines.dedup()
 
@@ -199,7 +209,7 @@ pub fn run(billing: Billing, network: Map<LineName, Settings>) -> Audit {
   var right = 0, repaired = 0, held = 0, suspended = 0, waiting = 0, step_count = 0
   sheet.write_header<Row>()
   for line in lines {
-    match examine(billing, line, network.get(line) else Map()) {
+    match examine(billing, line, network.get(line) else Map(), keep) {
       :right => right += 1
       :repairs(repairs) => {
         repaired += 1

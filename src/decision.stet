@@ -6,25 +6,33 @@ import ./network { Settings }
 import ./repair { Deadlock }
 import ./rules
 import ./steps { Step, setting_after }
+import ./surplus { Obstacle }
 
 pub type Decision =
   | repair(List<Step>)  // empty if the line is right already
   | contradictory(List<Contradiction>)
   | deadlocked(Deadlock)
+  | obstructed(List<Obstacle>)
 
-pub fn decide(catalog: Catalog, account: Account, live: Settings) -> Decision {
+pub fn decide(catalog: Catalog, account: Account, live: Settings, keep: Set<Text>) -> Decision {
   claim (result is :contradictory(_)) == not account.is_consistent()
 
-  // Any other line is repaired, unless some of its missing features all wait for each other.
+  // Any other line is repaired, unless some of its missing features all wait for each other, or
+  // else a kept feature is in the way of one.
   claim if result is :deadlocked(deadlock) { rules.is_deadlock(account, live, deadlock.features) }
   claim every group: List<Text> {
-    if rules.is_deadlock(account, live, group) { result is not :repair(_) }
+    if rules.is_deadlock(account, live, group) { result is :contradictory(_) | :deadlocked(_) }
   }
 
-  // The line ends up with exactly what it bought.
+  claim if result is :repair(_) | :obstructed(_) {
+    (result is :obstructed(_)) == rules.is_obstructed(catalog, account, live, keep)
+  }
+
+  // The line ends up with exactly what it bought, and any other kept feature as it was.
   claim if result is :repair(steps) {
     every feature: Text {
       match setting_after(live, steps, feature) {
+        after if keep.has(feature) and not account.is_bought(feature) => after == live.get(feature)
         some(setting) => account.is_bought(feature)
           and account.is_right_setting(feature, catalog.features.get(feature), setting)
         none => not account.is_bought(feature)
@@ -44,7 +52,7 @@ pub fn decide(catalog: Catalog, account: Account, live: Settings) -> Decision {
 
   claim if result is :repair(steps) { rules.is_in_safe_order(catalog, account, live, steps) }
   claim if result is :repair(steps) {
-    rules.removes_dependents_first(catalog, account, live, steps)
+    rules.removes_dependents_first(catalog, account, live, keep, steps)
   }
 
   // An old service stays up until all that's bought is in place, unless an exclusion forces it off.
@@ -71,9 +79,17 @@ pub fn decide(catalog: Catalog, account: Account, live: Settings) -> Decision {
   if not contradictions.is_empty() { return :contradictory(contradictions) }
 
   wanted = account.entitlement(catalog.features)
-  planned = repair.plan(catalog, account, live, wanted) catch deadlock {
+  obstacles = surplus.obstacles(catalog, account, live, wanted, keep)
+  {
+    if obstacles.is_empty() {
+      return :repair(repair.plan(catalog, account, live, wanted, keep))
+    }
+
+    // A deadlock comes first, since it holds the line whatever is kept.
+    _ = repair.plan(catalog, account, live, wanted, keep: Set())
+  } catch deadlock {
     return :deadlocked(deadlock)
   }
 
-  :repair(planned)
+  :obstructed(obstacles)
 }

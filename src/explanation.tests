@@ -4,7 +4,7 @@ import ./fixtures { buying, example_catalog, running }
 // Explains a line's only difference.
 fn why(account: Account, live: Str) -> Text {
   :repair([step]) =
-    decide(example_catalog(), account, running(live)) else panic("expected one step")
+    decide(example_catalog(), account, running(live), keep: Set()) else panic("expected one step")
   "{explain(account, step)}"
 }
 

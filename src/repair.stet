@@ -7,8 +7,8 @@ import ./network { Setting, Settings }
 import ./ordering { is_prerequisite, must_make_way, relies_on, waits_for }
 import ./rules {
   adjusts_in_order, can_start_nothing, clears_way, is_deadlock, is_forced_off, is_in_clearing,
-  is_in_safe_order, keeps_service_up, lowers_amount, may_switch_off, may_switch_on, only_corrects,
-  removes_dependents_first,
+  is_in_safe_order, is_obstructed, keeps_service_up, lowers_amount, may_switch_off, may_switch_on,
+  only_corrects, removes_dependents_first,
 }
 import ./steps { Change, Step, setting_after }
 import ./surplus { Surplus }
@@ -27,6 +27,7 @@ data Job {
   account: read Account,
   live: read Settings,
   wanted: read Settings,
+  keep: read Set<Text>,
   surplus: Surplus,
 }
 
@@ -44,6 +45,7 @@ spec fn Job.is_sound(self) -> Bool {
           == (@live.has(other) and must_make_way(@catalog, @account, other, feature))
       }
     })
+    and not is_obstructed(@catalog, @account, @live, @keep)
 }
 
 // The steps so far, and the settings that they lead to.
@@ -58,7 +60,7 @@ spec fn Draft.is_sound(self, job: Job) -> Bool {
     })
     and only_corrects(job.live, job.wanted, @steps)
     and is_in_safe_order(job.catalog, job.account, job.live, @steps)
-    and removes_dependents_first(job.catalog, job.account, job.live, @steps)
+    and removes_dependents_first(job.catalog, job.account, job.live, job.keep, @steps)
 }
 
 // Adds the step that puts this feature right, unless it's right already.
@@ -69,7 +71,7 @@ fn Draft.correct(edit self, job: Job, feature: Text) {
   }
 
   proved require if not job.wanted.has(feature) {
-    may_switch_off(job.catalog, job.account, job.live, @steps, feature)
+    may_switch_off(job.catalog, job.account, job.live, job.keep, @steps, feature)
   }
 
   claim @is_sound(job)
@@ -112,22 +114,22 @@ fn Draft.adjust(edit self, job: Job, features: [Text]) {
   for feature in features { @correct(job, feature) }
 }
 
-// Switches off those of these surplus features that are still on.
+// Switches off those of these surplus features that are still on, and aren't kept.
 fn Draft.switch_off(edit self, job: Job, features: [Text]) {
   proved require job.is_sound() and @is_sound(job) and job.surplus.is_removal_order(features)
   proved require every feature in features { not job.wanted.has(feature) }
 
   claim @is_sound(job)
   claim adds_steps_for(old @steps, @steps, features)
-  claim every feature in features { not @now.has(feature) }
+  claim every feature in features { job.keep.has(feature) or not @now.has(feature) }
   claim every other: Text {
-    features.has(other) or @now.get(other) == (old @now).get(other)
+    (features.has(other) and not job.keep.has(other)) or @now.get(other) == (old @now).get(other)
   }
 
   for at, feature in features {
-    invariant every done in features[..at] { not @now.has(done) }
+    invariant every done in features[..at] { job.keep.has(done) or not @now.has(done) }
 
-    @correct(job, feature)
+    if not job.keep.has(feature) { @correct(job, feature) }
   }
 }
 
@@ -316,18 +318,32 @@ fn staying_features(live: Settings, wanted: Settings) -> Staying {
 }
 
 // New features come on, then allowances are raised, then they're cut, and then the rest goes off. A
-// feature goes off sooner only if it's in a new one's way, or relies on one that is.
-pub fn plan(catalog: Catalog, account: Account, live: Settings, wanted: Settings) -> List<Step> {
-  proved require account.is_consistent()
+// feature goes off sooner only if it's in a new one's way, or relies on one that is. Those in
+// `keep` never go off.
+pub fn plan(
+  catalog: Catalog,
+  account: Account,
+  live: Settings,
+  wanted: Settings,
+  keep: Set<Text>,
+) -> List<Step> {
+  proved require account.is_consistent() and not is_obstructed(catalog, account, live, keep)
   proved require every feature: Text { wanted.has(feature) == account.is_bought(feature) }
 
   claim if succeeds {
-    every feature: Text { setting_after(live, result, feature) == wanted.get(feature) }
+    every feature: Text {
+      is_spared = keep.has(feature) and not wanted.has(feature)
+      setting_after(live, result, feature)
+        == if is_spared { live.get(feature) } else { wanted.get(feature) }
+    }
   }
 
   claim if succeeds { only_corrects(live, wanted, result) }
   claim if succeeds { is_in_safe_order(catalog, account, live, result) }
-  claim if succeeds { removes_dependents_first(catalog, account, live, result) }
+  claim if succeeds {
+    removes_dependents_first(catalog, account, live, keep, result)
+  }
+
   claim if succeeds { keeps_service_up(catalog, account, live, result) }
   claim if succeeds { adjusts_in_order(result) }
   claim if fails Deadlock(deadlock) { is_deadlock(account, live, deadlock.features) }
@@ -335,7 +351,8 @@ pub fn plan(catalog: Catalog, account: Account, live: Settings, wanted: Settings
     if is_deadlock(account, live, group) { fails }
   }
 
-  job = Job { catalog, account, live, wanted, surplus: Surplus.new(catalog, account, live, wanted) }
+  surplus = Surplus.new(catalog, account, live, wanted)
+  job = Job { catalog, account, live, wanted, keep, surplus }
 
   var draft = Draft { now: live }
   draft.switch_on_missing(job)

@@ -3,9 +3,9 @@ import ./catalog { Bundle }
 import ./fixtures { buying, example_catalog, running }
 
 // The steps, with + for on, - for off and ~ for an adjustment.
-fn planned(account: Account, live: Str) -> Text {
+fn planned(account: Account, live: Str, keep: [Text] = []) -> Text {
   catalog = example_catalog()
-  steps = plan(catalog, account, running(live), account.entitlement(catalog.features))
+  steps = plan(catalog, account, running(live), account.entitlement(catalog.features), Set.of(keep))
   steps
     .map(step => match step.change {
       :switch_on(_) => "+{step.feature}"
@@ -72,4 +72,19 @@ test "features that rely on each other make way together, in the order of their 
   var account = buying("no_data")
   account.ended = [add_on("sms", requires: "data"), add_on("data", requires: "sms")]
   expect planned(account, "sms data") == "-data -sms +data_bar"
+}
+
+test "a kept feature stays on, even when what it relies on has to make way" {
+  expect planned(buying("no_data", ended: "plus"), "data hotspot roaming fax", keep: ["roaming"])
+    == "-hotspot -data +data_bar -fax"
+}
+
+test "a feature still relies on another through one that's kept" {
+  account = buying("", ended: "basic hd_voice wifi_calls")
+  expect planned(account, "data volte wifi_calling", keep: ["volte"]) == "-wifi_calling -data"
+}
+
+test "keeping a feature changes nothing if it's bought, or off" {
+  expect planned(buying("basic"), "data data_gb=7", keep: ["sms", "data_gb", "roaming", "data_bar"])
+    == "+sms ~data_gb"
 }

@@ -15,6 +15,22 @@ pub spec fn is_deadlock(account: Account, live: Settings, features: [Text]) -> B
   }
 }
 
+// Whether a kept feature is on, and would have to go off before a missing one could come on.
+pub spec fn is_obstructed(
+  catalog: Catalog,
+  account: Account,
+  live: Settings,
+  keep: Set<Text>,
+) -> Bool {
+  any kept: Text, missing: Text {
+    keep.has(kept)
+      and live.has(kept)
+      and account.is_bought(missing)
+      and not live.has(missing)
+      and must_make_way(catalog, account, kept, missing)
+  }
+}
+
 // After the `earlier` steps, the feature's prerequisites are on, and nothing is in its way.
 pub spec fn may_switch_on(
   catalog: Catalog,
@@ -43,17 +59,20 @@ pub spec fn is_in_safe_order(
   }
 }
 
-// Nothing goes off while a feature that relies on it is on, unless they rely on each other.
+// Nothing goes off while a feature that relies on it is on, unless that one is kept, or they rely
+// on each other.
 pub spec fn may_switch_off(
   catalog: Catalog,
   account: Account,
   live: Settings,
+  keep: Set<Text>,
   earlier: [Step],
   feature: Text,
 ) -> Bool {
   every other: Text {
     if relies_on(catalog, account, live, other, feature)
-        and not relies_on(catalog, account, live, feature, other) {
+        and not relies_on(catalog, account, live, feature, other)
+        and not keep.has(other) {
       setting_after(live, earlier, other) is none
     }
   }
@@ -63,11 +82,12 @@ pub spec fn removes_dependents_first(
   catalog: Catalog,
   account: Account,
   live: Settings,
+  keep: Set<Text>,
   steps: [Step],
 ) -> Bool {
   every at, step in steps {
     if step.change is :switch_off(_) {
-      may_switch_off(catalog, account, live, steps[..at], step.feature)
+      may_switch_off(catalog, account, live, keep, steps[..at], step.feature)
     }
   }
 }

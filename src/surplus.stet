@@ -7,6 +7,7 @@ import ./catalog { Catalog }
 import ./chains { Links, fits, is_linked, leads }
 import ./network { Settings }
 import ./ordering { is_stray, is_surplus, must_make_way, relies_on, supports, was_prerequisite }
+import ./rules
 
 pub type Surplus {
   pub readonly removal_order: List<Text>,  // each before those that it relies on
@@ -71,6 +72,37 @@ fn in_way(catalog: Catalog, account: Account, unbought: [Text], new: Text) -> Li
         and excluded.has(new)
         and has_no_source(account, other))
   })
+}
+
+// These kept features would have to go off before the missing one could come on.
+pub data Obstacle { missing: Text, kept: List<Text> }
+
+pub Obstacle is Shown {
+  fn text(self) -> Text {
+    "{@missing} can't come on beside what's kept: {@kept.join(", ")}"
+  }
+}
+
+pub fn obstacles(
+  catalog: Catalog,
+  account: Account,
+  live: Settings,
+  wanted: Settings,
+  keep: Set<Text>,
+) -> List<Obstacle> {
+  proved require every feature: Text { wanted.has(feature) == account.is_bought(feature) }
+
+  claim result.is_empty() == not rules.is_obstructed(catalog, account, live, keep)
+
+  if keep.is_empty() { return [] }
+  kept = live.keys().filter(feature => keep.has(feature) and not wanted.has(feature)).sorted()
+  var found = List<Obstacle>()
+  for missing in wanted.keys().filter(feature => not live.has(feature)).sorted() {
+    blockers = in_way(catalog, account, kept, missing)
+    if not blockers.is_empty() { found.push(Obstacle { missing, kept: blockers }) }
+  }
+
+  found
 }
 
 // Lists the feature as a dependent of each of its needs that has an entry.
