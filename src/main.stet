@@ -10,6 +10,8 @@ import ./csv_rows { RowCount }
 import ./network
 import ./term { SettleDays }
 
+type KeptFeature = Text where not it.is_empty(), "can't be empty"
+
 // Compares what customers have bought with what the network has switched on, and lists the repairs.
 data Options {
   catalog: cli.File,        // the features and bundles, as JSON
@@ -21,13 +23,15 @@ data Options {
   as_of: Date?,             // the day to judge, as YYYY-MM-DD, which is needed if billing has dates
   // wait if a line changes fewer than DAYS days from that day (0 to 365, default 0)
   settle: SettleDays?,
+  keep: List<KeptFeature>,  // never switch FEATURE off, on any line
 } where settle is none or as_of is not none, "--settle needs --as-of"
 
 Options is cli.Cli {
   billing_rows as "--billing-rows N",
   network_rows as "--network-rows N",
   as_of as "--as-of DATE",
-  settle as "--settle DAYS"
+  settle as "--settle DAYS",
+  keep as "--keep FEATURE"
 }
 
 type Failure = bad_input(Text) | lost_output(Text)
@@ -62,7 +66,7 @@ fn audit_files(options: Options) -> Audit {
     fail invalid(options.network, "{e}")
   }
 
-  audit.run(billed, live)
+  audit.run(billed, live, Set.of(options.keep))
 }
 
 // The list is saved first, so that it's there even if the report's reader stops early.

@@ -627,3 +627,192 @@ test "with no dates in billing, the day and the wait change nothing" (day: Date,
     expect read_file("repairs") == fixtures.repairs_file
   })
 }
+
+const heading = "line,family,bundle,status\n"
+
+test "features that billing doesn't manage are kept, with no gap in the steps" with scenarios {
+  billed = heading + "555-0501,,basic,active\n555-0502,,basic,active\n555-0503,,basic,active"
+  live = network_of([
+    ("555-0501", "{on_basic} emergency_calls,, voicemail,,"),
+    ("555-0502", "{on_basic} emergency_calls,, fax,, voicemail,,"),
+    ("555-0503", "data,, data_gb,2, emergency_calls,,"),
+  ])
+  report = """
+    555-0502: to repair
+      1. switch off fax (stray: no purchase grants it)
+    555-0503: to repair
+      2. switch on sms (half-finished plan change: bought with basic)
+    3 lines: 1 right, 2 to repair in 2 steps, 0 held
+
+    """
+  with_example(() => {
+    expect run_on(billed, live, "--keep emergency_calls --keep voicemail")
+      == CommandResult { stdout: report }
+    expect read_file("repairs") == """
+      step,line,action,feature,amount,pool,cause
+      1,555-0502,off,fax,,,stray
+      2,555-0503,on,sms,,,plan_change
+
+      """
+  })
+}
+
+test "a leftover or a pool is kept as it is, and one that's off stays off" with scenarios {
+  billed = heading + """
+    555-0511,,plus,ended
+    555-0511,,basic,active
+    555-0512,,basic,active
+    555-0513,,basic,active
+    """
+  live = network_of([
+    ("555-0511", on_plus),
+    ("555-0512", "{on_basic} roaming,, family_gb,20,lee"),
+    ("555-0513", on_basic),
+  ])
+  report = """
+    555-0511: to repair
+      1. adjust data_gb from 10 to 2 (half-finished plan change: bought with basic, and formerly with plus)
+      2. switch off hotspot (half-finished plan change: left over from plus)
+    3 lines: 2 right, 1 to repair in 2 steps, 0 held
+
+    """
+  with_example(() => {
+    expect run_on(billed, live, "--keep roaming --keep family_gb")
+      == CommandResult { stdout: report }
+  })
+}
+
+test "a kept feature that's paid for is switched on or adjusted" with scenarios {
+  billed = heading + """
+    555-0521,,basic,active
+    555-0521,,travel,active
+    555-0522,,basic,active
+    555-0523,,plus,active
+    """
+  live = network_of([
+    ("555-0521", on_basic),
+    ("555-0522", "sms,, data,, data_gb,7,"),
+    ("555-0523", "sms,, data,, hotspot,, roaming,, data_gb,2,"),
+  ])
+  report = """
+    555-0521: to repair
+      1. switch on roaming (half-finished plan change: bought with travel)
+    555-0522: to repair
+      2. adjust data_gb from 7 to 2 (stray: the setting doesn't come from basic)
+    555-0523: to repair
+      3. adjust data_gb from 2 to 10 (half-finished plan change: bought with plus)
+    3 lines: 0 right, 3 to repair in 3 steps, 0 held
+
+    """
+  with_example(() => {
+    expect run_on(billed, live, "--keep roaming --keep data_gb") == CommandResult { stdout: report }
+  })
+}
+
+test "a kept feature outlasts every subscription, but lifts no hold" with scenarios {
+  billed = heading + "555-0531,,classic_voice,ended\n555-0532,,classic_voice,ended"
+  live = network_of([
+    ("555-0531", "voice_3g,, emergency_calls,,"),
+    ("555-0532", "emergency_calls,,"),
+    ("555-0533", "emergency_calls,,"),
+  ])
+  report = """
+    555-0531: to repair
+      1. switch off voice_3g (half-finished plan change: left over from classic_voice)
+    555-0533: held for a person
+      billing has no record of this line
+    3 lines: 1 right, 1 to repair in 1 step, 1 held
+
+    """
+  with_example(() => {
+    expect run_on(billed, live, "--keep emergency_calls")
+      == CommandResult { exit_code: 1, stdout: report }
+  })
+}
+
+test "a kept feature isn't early and makes no line wait, but is still on" with scenarios {
+  billed = dated_heading + """
+    555-0541,,basic,active,,
+    555-0541,,travel,active,2027-01-09,
+    555-0542,,basic,active,,
+    555-0542,,travel,active,2027-01-09,
+    555-0543,,plus,suspended,,
+    555-0544,,basic,active,,2027-01-31
+    555-0544,,plus,active,2027-02-01,
+    """
+  live = network_of([
+    ("555-0541", "{on_basic} roaming,,"),
+    ("555-0542", "{on_basic} roaming,, hotspot,,"),
+    ("555-0543", "roaming,, sms,, voicemail,,"),
+    ("555-0544", "{on_basic} roaming,, hotspot,,"),
+  ])
+  report = """
+    555-0542: waiting for a change on 2027-01-09
+    555-0543: suspended
+      still on: roaming, sms
+    555-0544: to repair
+      1. switch off hotspot (early: plus starts on 2027-02-01)
+    4 lines: 1 right, 1 to repair in 1 step, 0 held, 1 suspended, 1 waiting
+
+    """
+  with_example(() => {
+    expect run_on(billed, live, "--as-of 2027-01-08 --settle 2 --keep roaming --keep voicemail")
+      == CommandResult { stdout: report }
+  })
+}
+
+test "a kept name is matched exactly, and may be repeated or unknown" with scenarios {
+  near_miss = each("Voicemail", "' voicemail'", "voicemail,fax", "' '")
+  options = "--keep emergency_calls --keep {near_miss} --keep emergency_calls --keep telex"
+  live = network_of([("555-0551", "{on_basic} emergency_calls,, voicemail,,")])
+  with_example(() => {
+    expect run_on(heading + "555-0551,,basic,active", live, options) == CommandResult {
+      stdout: "555-0551: to repair\n  1. switch off voicemail (stray: no purchase grants it)\n"
+        + "1 line: 0 right, 1 to repair in 1 step, 0 held\n",
+    }
+  })
+}
+
+test "--keep needs a name" with scenarios {
+  live = network_of([("555-0561", "{on_basic} voicemail,,")])
+  with_example(() => {
+    expect run_command("--help").stdout.contains("--keep FEATURE")
+    for empty in ["--keep ''", "--keep="] {
+      expect_stopped(
+        run_on(heading + "555-0561,,basic,active", live, "--keep voicemail {empty}"),
+        "--keep: can't be empty (see --help)",
+      )
+    }
+  })
+}
+
+test "a kept feature in a new one's way holds a line that would get steps" with scenarios {
+  billed = dated_heading + """
+    555-0571,,basic,active,,
+    555-0571,,hd_voice,active,,
+    555-0572,,basic,suspended,,
+    555-0573,,basic,active,2027-01-08,
+    555-0574,,basic,active,,
+    """
+  live = network_of([
+    ("555-0571", "voice_3g,, data_bar,, fax,,"),
+    ("555-0572", "sms,, data_bar,,"),
+    ("555-0573", "data_bar,,"),
+    ("555-0574", "{on_basic} data_bar,,"),
+  ])
+  report = """
+    555-0571: held for a person
+      data can't come on beside what's kept: data_bar
+      volte can't come on beside what's kept: voice_3g
+    555-0572: suspended
+      still on: sms
+    555-0573: waiting for a change on 2027-01-08
+    4 lines: 1 right, 0 to repair in 0 steps, 1 held, 1 suspended, 1 waiting
+
+    """
+  with_example(() => {
+    expect run_on(billed, live, "--as-of 2027-01-08 --settle 1 --keep voice_3g --keep data_bar")
+      == CommandResult { exit_code: 1, stdout: report }
+    expect read_file("repairs") == "step,line,action,feature,amount,pool,cause\n"
+  })
+}
