@@ -49,6 +49,7 @@ data World {
   live: Map<Text, Live>,
   is_dated: Bool,
   settle: SettleDays,
+  keep: List<Text> = [],
 }
 
 fn Offer.has(self, feature: Str) -> Bool { (@grants + @allowances.keys()).has(feature) }
@@ -122,7 +123,11 @@ fn World.audited(self) -> audit.Audit {
   }
 
   as_of = if @is_dated { Date.parse(date(0)) } else { none }
-  audit.run(billing.parse(billed, offers, as_of: as_of, settle: @settle), network.parse(settings))
+  audit.run(
+    billing.parse(billed, offers, as_of: as_of, settle: @settle),
+    network.parse(settings),
+    Set.of(@keep),
+  )
 }
 
 fn World.families(self, line: Str) -> Set<Text> {
@@ -221,7 +226,7 @@ fn section(report: Str, line: Str) -> List<Text> {
 }
 
 // A feature that's on and isn't bought, with the offers that it may have come from.
-data Unbought { feature: Text, origins: List<Offer>, stands_in_way_of: List<Text> }
+data Unbought { feature: Text, is_kept: Bool, origins: List<Offer>, stands_in_way_of: List<Text> }
 
 fn World.unbought(self, line: Str, bought: [Offer]) -> List<Unbought> {
   ended = @ended(line)
@@ -236,7 +241,7 @@ fn World.unbought(self, line: Str, bought: [Offer]) -> List<Unbought> {
         or (ended + bought).any(offer => offer.has(other) and offer.excludes.has(feature))
     })
 
-    Unbought { feature, origins, stands_in_way_of }
+    Unbought { feature, is_kept: @keep.has(feature), origins, stands_in_way_of }
   })
 }
 
@@ -260,10 +265,12 @@ fn with_supports(unbought: [Unbought], feature: Str) -> List<Unbought> {
   found
 }
 
-// Features that rely on each other don't count, since one of them has to go first.
+// Features that rely on each other don't count, since one of them has to go first. Nor do
+// kept ones, which never go.
 fn is_relied_on(unbought: [Unbought], live: Live, feature: Str) -> Bool {
   live.keys().any(other => {
     with_supports(unbought, other).any(item => item.feature == feature)
+      and not unbought.any(item => item.feature == other and item.is_kept)
       and not with_supports(unbought, feature).any(item => item.feature == other)
   })
 }
@@ -383,8 +390,14 @@ fn World.check_line(self, line: Str, found: audit.Audit) {
     return
   }
 
-  wanted = expected_settings(bought, @families(line).keys().join(""))
-  expect is_held == not can_all_start(bought, wanted, live)
+  var wanted = expected_settings(bought, @families(line).keys().join(""))
+  unbought = @unbought(line, bought)
+  kept = unbought.filter(item => item.is_kept)
+  for item in kept { wanted[item.feature] = live[item.feature] }
+
+  is_obstructed = @left_alone(line, wanted) is none
+    and wanted.any((feature, _) => not live.has(feature) and is_in_way(kept, live, feature))
+  expect is_held == (is_obstructed or not can_all_start(bought, wanted, live))
   if is_held { return }
   said = section(found.report, line)
   if @left_alone(line, wanted) is some(expected) {
@@ -393,7 +406,7 @@ fn World.check_line(self, line: Str, found: audit.Audit) {
   }
 
   expect said.size == if rows.is_empty() { 0 } else { rows.size + 1 }
-  apply(rows, bought, @unbought(line, bought), wanted, edit live)
+  apply(rows, bought, unbought, wanted, edit live)
   expect live == wanted
 
   // With no exclusions in play, switching off comes last.
@@ -472,6 +485,42 @@ test "applying the repair list gives each line what it bought, safely" (seed: u6
     world = random_world(edit rng, is_dated: round % 3 > 0, may_suspend: round % 6 >= 4)
     found = world.audited()
     for line in lines { world.check_line(line, found) }
+    world.check_report(found)
+  }
+}
+
+// A line's rows of the repair list, without their numbers.
+fn unnumbered_rows(found: audit.Audit, line: Str) -> List<Text> {
+  found.repair_list.lines().filter_map(row => {
+    rest = try row.cut(',').1
+    if rest.starts_with("{line},") { copy rest } else { none }
+  })
+}
+
+// Unless it holds the line, keeping is the same as picking those rows out of the list by hand.
+fn World.check_against_plain(self, line: Str, found: audit.Audit, plain: audit.Audit) {
+  held = "{line}: held for a person"
+  if plain.report.lines().has(held) {
+    expect section(found.report, line) == section(plain.report, line)
+  } else if not found.report.lines().has(held) {
+    expect unnumbered_rows(found, line) == unnumbered_rows(plain, line).filter(row => {
+      not @keep.any(feature => row.starts_with("{line},off,{feature},"))
+    })
+  }
+}
+
+test "with kept features, each line also ends with those that it had" (seed: u64) {
+  var rng = random.new(seed)
+  for round in 0..45 {
+    var world = random_world(edit rng, is_dated: round % 3 > 1, may_suspend: round % 5 == 0)
+    plain = world.audited()
+    world.keep = some_of(edit rng, features + ["fax", "telex"], 40)
+    found = world.audited()
+    for line in lines {
+      world.check_line(line, found)
+      world.check_against_plain(line, found, plain)
+    }
+
     world.check_report(found)
   }
 }
