@@ -48,6 +48,14 @@ fn examine(billing: Billing, line: LineName, live: Settings, keep: Set<Text>) ->
       and is_paid_for(billing.catalog, billing.rows, line, step.feature))
   }
 
+  // A kept feature never goes off, and gets a step only if it's paid for.
+  claim every step in result.steps() {
+    if keep.has(step.feature) {
+      step.change is not :switch_off(_)
+        and is_paid_for(billing.catalog, billing.rows, line, step.feature)
+    }
+  }
+
   // No repair undoes a bar, or races with a change.
   claim every row in rows_of(billing.catalog, billing.rows, line) {
     if row.state is :suspended or row.change is not none { result is not :repairs(_) }

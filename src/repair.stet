@@ -58,6 +58,9 @@ spec fn Draft.is_sound(self, job: Job) -> Bool {
     and (every feature: Text {
       @now.get(feature) == job.live.get(feature) or @now.get(feature) == job.wanted.get(feature)
     })
+    and (every feature in job.keep {
+      job.wanted.has(feature) or @now.get(feature) == job.live.get(feature)
+    })
     and only_corrects(job.live, job.wanted, @steps)
     and is_in_safe_order(job.catalog, job.account, job.live, @steps)
     and removes_dependents_first(job.catalog, job.account, job.live, job.keep, @steps)
@@ -71,7 +74,8 @@ fn Draft.correct(edit self, job: Job, feature: Text) {
   }
 
   proved require if not job.wanted.has(feature) {
-    may_switch_off(job.catalog, job.account, job.live, job.keep, @steps, feature)
+    not job.keep.has(feature)
+      and may_switch_off(job.catalog, job.account, job.live, job.keep, @steps, feature)
   }
 
   claim @is_sound(job)
@@ -123,7 +127,7 @@ fn Draft.switch_off(edit self, job: Job, features: [Text]) {
   claim adds_steps_for(old @steps, @steps, features)
   claim every feature in features { job.keep.has(feature) or not @now.has(feature) }
   claim every other: Text {
-    (features.has(other) and not job.keep.has(other)) or @now.get(other) == (old @now).get(other)
+    features.has(other) or @now.get(other) == (old @now).get(other)
   }
 
   for at, feature in features {

@@ -96,9 +96,21 @@ pub fn obstacles(
 
   if keep.is_empty() { return [] }
   kept = live.keys().filter(feature => keep.has(feature) and not wanted.has(feature)).sorted()
+  lacking = wanted.keys().filter(feature => not live.has(feature)).sorted()
+  prove every feature: Text {
+    kept.has(feature) == (keep.has(feature) and is_surplus(account, live, feature))
+      and lacking.has(feature) == (account.is_bought(feature) and not live.has(feature))
+  }
+
   var found = List<Obstacle>()
-  for missing in wanted.keys().filter(feature => not live.has(feature)).sorted() {
+  for at, missing in lacking {
+    invariant found.is_empty() or rules.is_obstructed(catalog, account, live, keep)
+    invariant not found.is_empty() or every done in lacking[..at] {
+      every other in kept { not must_make_way(catalog, account, other, done) }
+    }
+
     blockers = in_way(catalog, account, kept, missing)
+    prove blockers.is_empty() or must_make_way(catalog, account, blockers[0], missing)
     if not blockers.is_empty() { found.push(Obstacle { missing, kept: blockers }) }
   }
 
