@@ -130,9 +130,7 @@ fn Draft.switch_off(edit self, job: Job, features: [Text]) {
     features.has(other) or @now.get(other) == (old @now).get(other)
   }
 
-  for at, feature in features {
-    invariant every done in features[..at] { job.keep.has(done) or not @now.has(done) }
-
+  for feature in features {
     if not job.keep.has(feature) { @correct(job, feature) }
   }
 }
