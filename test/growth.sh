@@ -25,7 +25,7 @@ awk 'BEGIN {
   print "}}"
 }' > catalog.json
 
-# Takes the case's name, each line's subscriptions and features, and what's expected.
+# Takes the case's name, each line's subscriptions and features, what's expected, and any options.
 with_large_catalog() {
   awk -v billed="$2" -v live="$3" 'BEGIN {
     rows = split(billed, row, " ")
@@ -37,7 +37,7 @@ with_large_catalog() {
       for (at = 1; at <= features; at++) print line "," feature[at] ",," > "network.csv"
     }
   }'
-  expect_in_time "$1" "$4"
+  expect_in_time "$1" "$4" "${5:-}"
 }
 
 three_each="0: 50000 lines: 0 right 50000 to repair in 150000 steps 0 held"
@@ -50,6 +50,11 @@ with_large_catalog "left over" "plan1,ended barred,active" "sms data" "$three_ea
 with_large_catalog "stray" "calls,active" "sms data" "$three_each"
 with_large_catalog "stray, and in the way" "barred,active" "sms data" "$three_each"
 with_large_catalog "not in the catalog" "calls,active" "fax telex" "$three_each"
+
+many_kept=$(awk 'BEGIN { for (at = 0; at < 10000; at++) printf "--keep other%d ", at }')
+with_large_catalog "kept" "calls,active" "sms data fax" "$three_each" "$many_kept --keep sms"
+with_large_catalog "kept, and in the way" "barred,active" "sms data" \
+  "1: 50000 lines: 0 right 0 to repair in 0 steps 50000 held" "$many_kept --keep sms"
 
 # One line has swapped all of its add-ons for others. Takes the case's name, a rule for each old
 # bundle and each new one, and whether billing remembers the old ones. In a rule, # is the add-on's
