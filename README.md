@@ -100,20 +100,48 @@ A line's rows are its own, and those of the shared bundles that name its family 
 - **Suspended.** Another team bars these lines, so a line with a suspended row gets no steps, and is always reported. `still on` lists the features that are on, and that its suspended rows grant and its active ones don't.
 - **Waiting.** A row in any state changes on `starts`, and on the day after `ends`. With `--settle DAYS`, a line that would get steps gets none if one of its rows changes fewer than DAYS days before or after the day judged. The report gives the latest such change. DAYS is from 0 to 365, and is 0 if it's not given.
 
-Held comes before suspended, and suspended before waiting.
+Held comes before suspended, and suspended before waiting. The one exception is a hold for a [kept feature](#kept-features), which comes last.
 
 The run stops with code 2 for a date that isn't a real day in that form, `ends` before `starts`, a date column that's there twice, a wrong DAYS, or a date or `--settle` without `--as-of`.
+
+## Kept features
+Some features are set by other teams, and never billed. Give `--keep FEATURE` once for each, and no step switches it off, on any line. For the first example's files:
+
+    out/linecheck --catalog example/catalog.json --billing example/billing.csv \
+      --network example/network.csv --repairs repairs.csv \
+      --billing-rows 13 --network-rows 20 --keep roaming --keep voice_3g
+
+it prints:
+
+    555-0101: held for a person
+      volte can't come on beside what's kept: voice_3g
+    555-0103: to repair
+      1. switch on family_gb at 20 in pool lee (half-finished plan change: bought with family_20)
+    555-0104: to repair
+      2. switch off hotspot (half-finished plan change: left over from plus)
+    555-0105: held for a person
+      no_data excludes data, which basic grants
+    5 lines: 1 right, 2 to repair in 2 steps, 2 held
+
+Line 555-0103 now keeps its unpaid `roaming`. Line 555-0101 is held, since it has bought `hd_voice`, which excludes `voice_3g`.
+
+- A kept feature that's on and isn't paid for stays as it is, with its amount and pool. It gets no step, and isn't reported. A line with nothing else wrong is right, and doesn't wait.
+- Keeping isn't buying. A kept feature comes on or is adjusted only if it's paid for. It meets no bundle's requirement, lifts no hold and doesn't change `still on`.
+- **If a kept feature is [in the way](#the-repair-list) of one that's paid for and off, the line is held,** and the report names both. A suspended or waiting line gets no steps anyway, so it's still reported as that.
+- **What a kept feature relies on isn't kept with it.** If a line's plans have all ended, `--keep roaming` leaves `roaming` on while `data` goes off. Keep both if you need both.
+
+The name is matched exactly, and needn't be in the catalog or on any line, so a misspelled one keeps nothing. An empty name stops the run with code 2.
 
 ## The repair list
 Apply each line's steps in order, and stop that line if one fails. `on` and `adjust` give the new setting, and `adjust` changes it in place. A step's cause is `plan_change`, `early` or `stray`.
 
 1. Missing features come on, each after its prerequisites. Those are what every active bundle that grants it requires. An allowance only has to be on, and may not have been adjusted yet.
 2. Allowances are adjusted, with raises before cuts.
-3. Features that aren't bought go off, each before those that it relies on.
+3. Features that aren't bought or kept go off, each before those that it relies on.
 
-An unbought feature that's in a new one's way goes off just before the new one comes on, and the unbought features that rely on it go off first. That waits until nothing else can come on freely. It's in the way if:
+An unbought feature that's in a new one's way goes off just before the new one comes on, and the unbought features that rely on it go off first, apart from kept ones. That waits until nothing else can come on freely. It's in the way if:
 - one of the line's active or ended bundles grants either of the two, and excludes the other
-- or it's stray, as none of those bundles grants it, and any bundle in the catalog grants it and excludes the new feature. It's still explained as stray or early, and this never holds a line.
+- or it's stray, as none of those bundles grants it, and any bundle in the catalog grants it and excludes the new feature. It's still explained as stray or early, and this never holds a line unless the feature is kept.
 
 Nobody can know which bundle a stray feature came from, so that second rule is a guess. The feature goes off early even if it really came from a bundle with no such exclusion. And the rule goes no further: a bundle that's neither active nor ended for the line doesn't count merely because it grants the new feature, or for a leftover that an ended bundle grants. In those cases the new feature comes on while the old one is still on.
 
@@ -121,7 +149,8 @@ A line is held, and gets no steps, if:
 - one of its bundles excludes what another grants, or requires what none grants
 - its missing features require each other, so that none can come first
 - billing has no record of it, or has it in two families
-- it or a member of its family pays for a bundle that isn't in the catalog, or for a shared bundle on a row that names no family.
+- it or a member of its family pays for a bundle that isn't in the catalog, or for a shared bundle on a row that names no family
+- it isn't suspended or waiting, and a kept feature is in the way of a missing one.
 
 ## What's proved, and what's tested
 **Proved of the row counts** (src/main.stet and src/csv_rows.stet): if you give an export's count, no list is saved unless exactly that many rows were read from it.
@@ -132,22 +161,23 @@ A line is held, and gets no steps, if:
 - Its state is the one in the table above. So it's active or suspended on exactly its paid days, and without dates the day makes no difference.
 - A change is found exactly when one is fewer than DAYS days away, and it's the latest of those.
 
-The other proofs are about one line at a time. They start from the catalog, billing's rows with those states and changes, and the line's live settings, once those have been read. They end at the line's steps, each with its cause, or at its being held, suspended or waiting.
+The other proofs are about one line at a time. They start from the catalog, billing's rows with those states and changes, the line's live settings and the kept names, once those have been read. They end at the line's steps, each with its cause, or at its being held, suspended or waiting.
 
 **Proved of what a line has bought** (src/billing.stet, by the rules in src/subscription.stet):
 - It has its own active subscriptions and the shared ones of its family, and no others. Each row counts once, whoever pays.
 - Its ended bundles are exactly its own, the shared ones that have ended in any family that it has been in, and the shared ones of a family that it has left. Those that the catalog no longer lists are left out.
 
 **Proved of the holds** (src/audit.stet and src/decision.stet):
-- A line is held exactly when one of the four reasons above applies, and then it has no steps.
+- A line is held exactly when one of the five reasons above applies, and then it has no steps.
 
 **Proved of suspended and waiting lines** (src/audit.stet):
 - A line gets no steps if any of its rows is suspended, or has a change that's near.
 - Unless it's held, it's suspended exactly when one of its rows is, and `still on` has exactly the features described above.
-- It waits only if it would otherwise get steps, and for the latest near change among its own and its family's shared rows.
+- It waits only if it would otherwise get steps or be held for a kept feature, and for the latest near change among its own and its family's shared rows.
 
 **Proved of any other line's steps** (src/audit.stet and src/decision.stet, by the rules in src/rules.stet):
-- They leave it with exactly the features that billing's rows pay for, with the right amounts and pool.
+- They leave it with exactly the features that billing's rows pay for, with the right amounts and pool, plus the other kept features that it had, as they were.
+- No step switches off a kept feature, or touches one that isn't paid for.
 - No step switches off a feature that's paid for, or touches one that's already right.
 - Each step finds its feature as it expects, and takes it straight to its final setting.
 - No step switches a feature on before its prerequisites, however indirect, or while an unbought feature is in its way, by either rule above.
@@ -155,20 +185,21 @@ The other proofs are about one line at a time. They start from the catalog, bill
 - Allowances are adjusted after all the new features are on, with raises before cuts.
 - A step is put down to a plan change exactly when the line lacks something that's paid for, or an ended bundle granted the feature (src/explanation.stet). Any other is early exactly when one of the line's upcoming rows grants the feature.
 
-**Checked on every run:** a feature goes off only after those that rely on it, however indirectly, unless they rely on each other. A library proposes that order, and src/surplus.stet checks it for each line. It's proved that the steps keep the rule if the check passes. If it ever failed, the command would stop with code 101 and save nothing.
+**Checked on every run:** a feature goes off only after those that rely on it, however indirectly, unless those are kept or they rely on each other. A library proposes that order, and src/surplus.stet checks it for each line. It's proved that the steps keep the rule if the check passes. If it ever failed, the command would stop with code 101 and save nothing.
 
 **Only tested:**
 - reading the three files, and refusing a catalog that makes no sense
 - reading and refusing dates, and judging every row by the `--as-of` and `--settle` that were given
+- reading `--keep`, refusing an empty name, and passing the names on for every line
 - what counts as a row, and that the right counts change nothing
 - the messages about a wrong count or a character in a name, and that no report is printed with them
 - going through every line, and writing its steps into the report and the repair list, with the totals and the exit code
 - the words that explain a step, a hold or a wait, and the names and dates in them, such as which bundle starts soonest
 - the order among steps that the rules above leave open, such as for features that rely on each other
 - saving the list whole or not at all
-- that it stays quick with a catalog of 10,000 bundles, a line with 500 add-ons, or a family with 50,000 shared rows
+- that it stays quick with a catalog of 10,000 bundles, a line with 500 add-ons, a family with 50,000 shared rows, or 10,000 kept names
 - that the command finishes without a crash, since the proofs only cover runs that do.
 
-One test makes up small worlds, applies the written list, and compares each step, each cause and the report with a separate model.
+One test makes up small worlds, applies the written list, and compares each step, each cause and the report with a separate model. Another does so with kept features, and checks that a line that isn't held gets the same steps as without `--keep`, less those that switch a kept feature off.
 
 Everything is kept in memory. A million lines that needed eight steps each took about 20 seconds and 2.3 GB.
