@@ -22,6 +22,6 @@ Each follows README.md or NOTES.md, but could hurt a customer. All were seen wit
    - Without `--billing-rows`: a cut that leaves only a line's ended rows.
    - Even with it: a cut just after the last row's last comma, which blanks `ends` on a cancelled row that's still paid for.
    - A family's name that's blank on a member's row, or is `Müller` with its `ü` encoded the other way. That member loses `family_gb` as stray.
-7. **A line doesn't wait for a family that it has left, or is about to join.** With `--settle 3`, a former member loses `family_gb` on the day that the family's bundle lapses. A line whose row in a family starts next month loses that family's pool as `stray`, and not `early`.
+7. **A line doesn't wait for the bundles of a family that it has left.** With `--settle 3`, a former member loses `family_gb` on the very day that the family's bundle lapses.
 8. **A new feature can come on beside one that excludes it.** Add `old_hd`, which grants `volte` and excludes nothing. If that has ended and `classic_voice` is bought, `voice_3g` comes on before `volte` goes off, though `hd_voice` shows that the network can't run both.
 9. **A new feature can come on while the allowance that it requires is still 0,** since the raise comes later.
