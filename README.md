@@ -161,31 +161,33 @@ A line is held, and gets no steps, if:
 - Its state is the one in the table above. So it's active or suspended on exactly its paid days, and without dates the day makes no difference.
 - A change is found exactly when one is fewer than DAYS days away, and it's the latest of those.
 
-The other proofs are about one line at a time. They start from the catalog, billing's rows with those states and changes, the line's live settings and the kept names, once those have been read. They end at the line's steps, each with its cause, or at its being held, suspended or waiting.
+The other proofs are about what's decided for one line: its steps and their causes, or that it's held, suspended or waiting. Reading the inputs and writing the results are only tested. The proofs also take the inputs at their word, so a missing row, a misspelled date heading or a misspelled `--keep` name can still switch off something that should stay on.
 
 **Proved of what a line has bought** (src/billing.stet, by the rules in src/subscription.stet):
 - It has its own active subscriptions and the shared ones of its family, and no others. Each row counts once, whoever pays.
 - Its ended bundles are exactly its own, the shared ones that have ended in any family that it has been in, and the shared ones of a family that it has left. Those that the catalog no longer lists are left out.
 
 **Proved of the holds** (src/audit.stet and src/decision.stet):
-- A line is held exactly when one of the five reasons above applies, and then it has no steps.
+- A line is held exactly when one of [the five reasons](#the-repair-list) applies, and then it has no steps.
 
 **Proved of suspended and waiting lines** (src/audit.stet):
-- A line gets no steps if any of its rows is suspended, or has a change that's near.
-- Unless it's held, it's suspended exactly when one of its rows is, and `still on` has exactly the features described above.
-- It waits only if it would otherwise get steps or be held for a kept feature, and for the latest near change among its own and its family's shared rows.
+- A line gets no steps if any of its rows is suspended, or changes fewer than DAYS days from the day judged.
+- Unless it's held, it's suspended exactly when one of its rows is, and `still on` has exactly the features that are on and that only its suspended rows pay for.
+- It waits only if it would otherwise get steps or be held for a kept feature. The change that it waits for is the latest near one, among its own rows and its family's shared ones.
 
-**Proved of any other line's steps** (src/audit.stet and src/decision.stet, by the rules in src/rules.stet):
-- They leave it with exactly the features that billing's rows pay for, with the right amounts and pool, plus the other kept features that it had, as they were.
-- No step switches off a kept feature, or touches one that isn't paid for.
+**Proved of a line that's right or to repair** (src/audit.stet and src/decision.stet, by the rules in src/rules.stet):
+- It ends with exactly the features that billing's rows pay for, with the right amounts and pool, plus the other kept features that it had, as they were.
+- A kept feature is never switched off, and gets a step only if it's paid for. It may still stop working, if something that it needs goes off.
 - No step switches off a feature that's paid for, or touches one that's already right.
 - Each step finds its feature as it expects, and takes it straight to its final setting.
-- No step switches a feature on before its prerequisites, however indirect, or while an unbought feature is in its way, by either rule above.
+- No step switches a feature on before its prerequisites, however indirect, or while an unbought feature is [in its way](#the-repair-list).
 - An old feature stays on until all that's bought is on and adjusted, unless it's in a new one's way or relies on a feature that is. Then it goes off just before the new one comes on, once no missing feature can come on freely.
 - Allowances are adjusted after all the new features are on, with raises before cuts.
-- A step is put down to a plan change exactly when the line lacks something that's paid for, or an ended bundle granted the feature (src/explanation.stet). Any other is early exactly when one of the line's upcoming rows grants the feature.
+- A step is put down to a plan change exactly when it gives the line something that it has paid for and lacks, or an ended bundle granted its feature (src/explanation.stet). Any other step is early exactly when one of the line's upcoming rows grants its feature.
 
-**Checked on every run:** a feature goes off only after those that rely on it, however indirectly, unless those are kept or they rely on each other. A library proposes that order, and src/surplus.stet checks it for each line. It's proved that the steps keep the rule if the check passes. If it ever failed, the command would stop with code 101 and save nothing.
+**Checked on every run** (src/surplus.stet): a feature goes off only after those that rely on it, unless those are kept or they rely on each other. It's proved that the steps keep this rule if the check passes. If it ever failed, the command would stop with code 101 and save nothing.
+
+In these rules about order, a leftover *relies on* what the ended bundles that granted it require. A stray feature relies on what any bundle that grants it requires. A chain counts only while every feature in it is on and unbought. So if `volte` is already off, `data` may go off before `wifi_calling`.
 
 **Only tested:**
 - reading the three files, and refusing a catalog that makes no sense
