@@ -816,3 +816,23 @@ test "a kept feature in a new one's way holds a line that would get steps" with 
     expect read_file("repairs") == "step,line,action,feature,amount,pool,cause\n"
   })
 }
+
+test "a heading that was meant for a date column stops the run" with scenarios {
+  (written, expected, rest) = each(
+    ("Ends", "ends", ",starts\n1,,basic,ended,2027-01-31,2026-01-01"),
+    ("end", "ends", "\n1,,basic,ended,2027-01-31"),
+    ("end_date", "ends", ""),
+    ("Starts", "starts", ",ends\n1,,basic,active,,\n1,,travel,active,2027-02-01,"),
+    ("Start Date", "starts", "\n1,,basic,active,\n1,,travel,active,2027-02-01"),
+  )
+
+  billed = "line,family,bundle,status,{written}{rest}"
+  with_example(() => {
+    for options in ["--as-of 2027-01-08", ""] {
+      expect_stopped(
+        run_on(billed, network_of([("1", on_basic)]), options),
+        "billing: the heading \"{written}\" should be \"{expected}\"",
+      )
+    }
+  })
+}
