@@ -1,4 +1,5 @@
 import csv
+import random { Rng }
 import time { Date }
 import ./fixtures { example_catalog }
 
@@ -63,4 +64,72 @@ test "an upcoming row is a record of its line, but joins no family and raises no
 test "an unknown status is refused" {
   status = each("paused", "upcoming", "Suspended", "")
   expect line_1("1,,basic,{status}") fails csv.RecordError { column: "status", line: 2, .. }
+}
+
+fn pick(edit rng: Rng, choices: [Text]) -> Text { choices[rng.below(choices.size)] }
+
+// The word's letters in either case, and now and then something else around them.
+fn respelled(edit rng: Rng, word: Str) -> Text {
+  others: List<Text> = [
+    " ",
+    "\t",
+    "\n",
+    "\u{c}",
+    "\u{a0}",
+    "\u{feff}",
+    "_",
+    "-",
+    "2",
+    "é",
+    "\u{212a}",
+  ]
+  var heading = pick(edit rng, ["", pick(edit rng, others)])
+  for letter in word.chars {
+    heading.add(if rng.below(12) == 0 { "{letter}".upper_ascii() } else { "{letter}" })
+    if rng.below(12) == 0 { heading.add(pick(edit rng, others)) }
+  }
+
+  heading + pick(edit rng, ["", pick(edit rng, others)])
+}
+
+// What line 1 has on 2027-01-08, or why the export is refused. Each added column has a date.
+fn with_columns(columns: [(Text, Text)]) -> Text {
+  headings = columns.map(((heading, _)) => "\"{heading}\",").join("")
+  dates = columns.map(((_, date)) => "{date},").join("")
+  text = "{headings}line,family,bundle,status\n{dates}1,,basic,active"
+  billing = parse(text, example_catalog(), as_of: Date.parse("2027-01-08")) catch e { return "{e}" }
+  if billing.account("1").active.is_empty() { "nothing" } else { "basic" }
+}
+
+test "however its heading is written, a date is either used or refused" (seed: u64) {
+  var rng = random.new(seed)
+  for _ in 0..20 {
+    // Either date leaves the line with nothing today.
+    (column, date, words): (Text, Text, List<Text>) = if rng.below(2) == 0 {
+      ("starts", "2027-02-01", ["start", "starts", "starts", "startdate"])
+    } else {
+      ("ends", "2026-12-31", ["end", "ends", "ends", "enddate"])
+    }
+
+    heading = respelled(edit rng, pick(edit rng, words))
+    if heading.replace("\t", " ").trim_chars(" ") == column {
+      expect with_columns([(heading, date)]) == "nothing"
+    } else {
+      refusal = "the heading \"{heading}\" should be \"{column}\""
+      expect with_columns([(heading, date)]) == refusal
+
+      // The other date column is no excuse, but beside the right one it's just another column.
+      other = if column == "ends" { "starts" } else { "ends" }
+      expect with_columns([(other, ""), (heading, date)]) == refusal
+      expect with_columns([(heading, date), (" {column}\t", "")])
+        == if heading.trim() == column {
+          "two columns have the same name, on line 1"
+        } else {
+          "basic"
+        }
+    }
+
+    unrelated = pick(edit rng, ["", "date", "restarts", "started", "weekend", "enddates", "until"])
+    expect with_columns([(respelled(edit rng, unrelated), date)]) == "basic"
+  }
 }
