@@ -52,6 +52,7 @@ The rest are the program's own choices:
 - A change of pool is a cut only if the amount falls.
 - The network may repeat a row, but two different settings for a line's feature stop the run.
 - CSV columns may come in any order. Other columns, and spaces and tabs around a cell, are ignored, even around a line's name. A needed column or a date column that's there twice stops the run.
+- If both date headings are misspelled, the message gives the one for `starts`.
 - A kept name isn't trimmed or split at commas, so one with spaces around it matches nothing.
 - The message about a wrong row count gives its numbers without commas, as the option takes them.
 - A message about a row that spans several lines of the file gives the first of them.

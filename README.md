@@ -104,6 +104,12 @@ Held comes before suspended, and suspended before waiting. The one exception is 
 
 The run stops with code 2 for a date that isn't a real day in that form, `ends` before `starts`, a date column that's there twice, a wrong DAYS, or a date or `--settle` without `--as-of`.
 
+It also stops, with or without `--as-of`, if billing has no `ends` column and a heading's letters A to Z spell `end`, `ends` or `enddate`, in either case. The same goes for `starts`, with `start`, `starts` and `startdate`:
+
+    linecheck: billing.csv: the heading "End Date" should be "ends"
+
+**Any other heading is ignored.** So dates under `expires` or `valid_to` set no limit, and a cancelled line that's still paid for is switched off.
+
 ## Kept features
 Some features are set by other teams, and never billed. Give `--keep FEATURE` once for each, and no step switches it off, on any line. For the first example's files:
 
@@ -161,7 +167,7 @@ A line is held, and gets no steps, if:
 - Its state is the one in the table above. So it's active or suspended on exactly its paid days, and without dates the day makes no difference.
 - A change is found exactly when one is fewer than DAYS days away, and it's the latest of those.
 
-The other proofs are about what's decided for one line: its steps and their causes, or that it's held, suspended or waiting. Reading the inputs and writing the results are only tested. The proofs also take the inputs at their word, so a missing row, a misspelled date heading or a misspelled `--keep` name can still switch off something that should stay on.
+The other proofs are about what's decided for one line: its steps and their causes, or that it's held, suspended or waiting. Reading the inputs and writing the results are only tested. The proofs also take the inputs at their word, so a missing row, a date column under an unrelated heading or a misspelled `--keep` name can still switch off something that should stay on.
 
 **Proved of what a line has bought** (src/billing.stet, by the rules in src/subscription.stet):
 - It has its own active subscriptions and the shared ones of its family, and no others. Each row counts once, whoever pays.
@@ -191,7 +197,7 @@ In these rules about order, a leftover *relies on* what the ended bundles that g
 
 **Only tested:**
 - reading the three files, and refusing a catalog that makes no sense
-- reading and refusing dates, and judging every row by the `--as-of` and `--settle` that were given
+- reading and refusing dates and their headings, and judging every row by the `--as-of` and `--settle` that were given
 - reading `--keep`, refusing an empty name, and passing the names on for every line
 - what counts as a row, and that the right counts change nothing
 - the messages about a wrong count or a character in a name, and that no report is printed with them

@@ -3,7 +3,7 @@ part proofs/billing
 
 import time { Date }
 import ./account { Account, Purchase }
-import ./billing_row { BillingRow, InvalidDates, date_columns }
+import ./billing_row { BillingRow, InvalidDates, check_headings, date_columns }
 import ./catalog { Catalog }
 import ./csv_rows { RowCount }
 import ./names { LineName }
@@ -236,9 +236,17 @@ pub fn parse(
   claim if succeeds and expected_rows is some(expected) { result.rows.size == expected }
 
   var rows = List<Subscription>()
-  csv_rows.each_row<BillingRow>(text, date_columns, expected_rows, (row, file_line) => {
-    rows.push(row.judged(as_of, settle) catch mistake { fail InvalidDates { file_line, mistake } })
-  })
+  csv_rows.each_row<BillingRow>(
+    text,
+    date_columns,
+    expected_rows,
+    check_headings,
+    (row, file_line) => {
+      rows.push(row.judged(as_of, settle) catch mistake {
+        fail InvalidDates { file_line, mistake }
+      })
+    },
+  )
 
   Billing(rows, catalog)
 }

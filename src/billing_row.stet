@@ -1,6 +1,7 @@
 // A row of billing's export as it's written, and the subscription that it stands for on a day.
 import csv
 import time { Date }
+import ./csv_rows { has_column }
 import ./names { LineName, Name }
 import ./subscription { Subscription }
 import ./term { SettleDays, Status, Term }
@@ -18,6 +19,31 @@ pub data BillingRow {
 pub BillingRow is csv.Csv
 
 pub const date_columns: [Str; 2] = ["starts", "ends"]
+
+pub data MisspelledHeading { written: Text, expected: Text }
+
+pub MisspelledHeading is Shown {
+  fn text(self) -> Text { "the heading \"{@written}\" should be \"{@expected}\"" }
+}
+
+// The date column that a heading seems to stand for, by its letters A to Z alone.
+fn column_meant_by(heading: Str) -> Str? {
+  letters = heading.lower_ascii().bytes.filter(byte => byte is 'a'..='z')
+  match letters.utf8_lossy() {
+    "start" | "starts" | "startdate" => "starts"
+    "end" | "ends" | "enddate" => "ends"
+    else => none
+  }
+}
+
+// A date column may be left out, so a misspelled one would pass for dates that set no limit.
+pub fn check_headings(headings: [Text]) {
+  for expected in date_columns {
+    if has_column(headings, expected) { continue }
+    written = headings.first_where(heading => column_meant_by(heading) == expected) else continue
+    fail MisspelledHeading { written, expected }
+  }
+}
 
 pub table Mistake | message: Str {
   no_day_to_judge | "this row has a date, so --as-of is needed"

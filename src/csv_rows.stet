@@ -40,6 +40,13 @@ fn decode_row<Row: csv.Csv + Owned>(reader: csv.LineReader, optional_columns: [S
   }
 }
 
+const cell_padding = ascii_set(" \t")
+
+// Whether a row's field of this name is read from one of these headings.
+pub fn has_column(headings: [Text], name: Str) -> Bool {
+  headings.any(heading => heading.trim_chars(cell_padding) == name)
+}
+
 // Other columns may share a name, but each of the row's own can only be there once.
 fn check_header(names: [Text], own: [Text], optional_columns: [Str], file_line: Size) {
   for name in own {
@@ -51,12 +58,14 @@ fn check_header(names: [Text], own: [Text], optional_columns: [Str], file_line: 
   }
 }
 
-// Passes each row to `handle`, with its line number in the file. The count is only checked at
-// the end, so nothing may be done about the rows until this has returned.
+// Passes the headings, as they're written, to `check_headings`, and then each row to `handle`, with
+// its line number in the file. The count is only checked at the end, so nothing may be done about
+// the rows until this has returned.
 pub fn each_row<Row: csv.Csv + Owned, E>(
   text: Str,
   optional_columns: [Str],
   expected_rows: RowCount?,
+  check_headings: fn([Text]) fails E,
   handle: fn(Row, Int) fails E,
 ) {
   claim if succeeds and expected_rows is some(expected) { decode_row.calls.size == expected }
@@ -78,6 +87,7 @@ pub fn each_row<Row: csv.Csv + Owned, E>(
       }
       :invalid(kind) => fail csv.ParseError { line: reader.error_line(), kind }
       :need_input => if not has_header and not reader.names.is_empty() {
+        check_headings(reader.names)
         check_header(reader.names, csv.column_names<Row>(), optional_columns, reader.line)
         has_header = true
       }

@@ -7,7 +7,7 @@ Pair is csv.Csv
 // Each row, with its line number in the file.
 fn rows_of(text: Str) -> List<(Pair, Int)> {
   var rows = List<(Pair, Int)>()
-  each_row<Pair>(text, [], none, (row, file_line) => rows.push((row, file_line)))
+  each_row<Pair>(text, [], none, _ => {}, (row, file_line) => rows.push((row, file_line)))
   rows
 }
 

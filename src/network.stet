@@ -36,13 +36,19 @@ pub fn parse(text: Str, expected_rows: RowCount? = none) -> Map<LineName, Settin
   }
 
   var lines = Map<LineName, Settings>()
-  csv_rows.each_row<Row>(text, [], expected_rows, (row, file_line) => {
-    setting = Setting { amount: row.amount, pool: row.pool }
-    edit settings = lines.get_or_insert(row.line, Map())
-    if settings.get_or_insert(row.feature, setting) != setting {
-      fail SetTwice { file_line, line: row.line, feature: row.feature }
-    }
-  })
+  csv_rows.each_row<Row>(
+    text,
+    [],
+    expected_rows,
+    _ => {},
+    (row, file_line) => {
+      setting = Setting { amount: row.amount, pool: row.pool }
+      edit settings = lines.get_or_insert(row.line, Map())
+      if settings.get_or_insert(row.feature, setting) != setting {
+        fail SetTwice { file_line, line: row.line, feature: row.feature }
+      }
+    },
+  )
 
   lines
 }
