@@ -762,7 +762,7 @@ test "a kept feature isn't early and makes no line wait, but is still on" with s
 }
 
 test "a kept name is matched exactly, and may be repeated or unknown" with scenarios {
-  near_miss = each("Voicemail", "' voicemail'", "voicemail,fax", "' '")
+  near_miss = each("Voicemail", "'voice mail'", "'voicemail;fax'")
   options = "--keep emergency_calls --keep {near_miss} --keep emergency_calls --keep telex"
   live = network_of([("555-0551", "{on_basic} emergency_calls,, voicemail,,")])
   with_example(() => {
@@ -834,5 +834,27 @@ test "a heading that was meant for a date column stops the run" with scenarios {
         "billing: the heading \"{written}\" should be \"{expected}\"",
       )
     }
+  })
+}
+
+const not_a_name = "--keep: can't be blank, padded or hold control characters (see --help)"
+
+fn unknown_with_comma(name: Str) -> Text {
+  "--keep {name}: no feature has this name, so give --keep once for each feature"
+}
+
+test "a kept name that's blank, padded or really a list stops the run" with scenarios {
+  (name, message): (Text, Text) = each(
+    ("emergency_calls\r", not_a_name),
+    ("emergency_calls ", not_a_name),
+    (" voicemail", not_a_name),
+    (" ", not_a_name),
+    ("emergency_calls,voicemail", unknown_with_comma("emergency_calls,voicemail")),
+    ("voicemail,fax", unknown_with_comma("voicemail,fax")),
+  )
+
+  live = network_of([("555-0611", "{on_basic} emergency_calls,, voicemail,,")])
+  with_example(() => {
+    expect_stopped(run_on(heading + "555-0611,,basic,active", live, "--keep '{name}'"), message)
   })
 }
