@@ -1,9 +1,11 @@
 // These tests run the real main on a simulated machine.
+import json
 import random { Rng }
 import server/scenarios {
   CommandResult, check_all_or_nothing, check_concurrent, read_file, run_command, start_command,
   write_file,
 }
+import shlex
 import ./fixtures
 
 const inputs = "--catalog catalog --billing billing --network network"
@@ -857,4 +859,45 @@ test "a kept name that's blank, padded or really a list stops the run" with scen
   with_example(() => {
     expect_stopped(run_on(heading + "555-0611,,basic,active", live, "--keep '{name}'"), message)
   })
+}
+
+// Keeps a name that has this character in it, while the name is known nowhere, in the catalog
+// alone, and on another line alone. The catalog's reader says whether a feature could have it.
+fn expect_kept_or_refused(char: Char, position: u8) {
+  name = ["{char}fax", "f{char}ax", "fax{char}"][position % 3]
+  options = shlex.join(["--keep=voicemail", "--keep={name}"])
+  billed = heading + "1,,basic,active\n2,,basic,active"
+  live = network_of([("1", "{on_basic} voicemail,,"), ("2", on_basic)])
+  all_right = CommandResult { stdout: "2 lines: 2 right, 0 to repair in 0 steps, 0 held\n" }
+  listing = fixtures.catalog_file.replace(`"sms": `, `"sms": "switch", ` + json.encode(name) + ": ")
+  _ = catalog.parse(listing) catch _ {
+    return expect_stopped(run_on(billed, live, options), not_a_name)
+  }
+
+  if char == ',' {
+    expect_stopped(run_on(billed, live, options), unknown_with_comma(name))
+    with_another = "{live}2,\"{name}\",,\n"
+    expect_stopped(
+      run_on(billed, with_another, "{options} --keep {name.upper_ascii()}"),
+      unknown_with_comma(name.upper_ascii()),
+    )
+  } else {
+    expect run_on(billed, live, options) == all_right
+  }
+
+  expect run_on(billed, "{live}2,\"{name.replace("\"", "\"\"")}\",,\n", options) == all_right
+  write_file("catalog", listing)
+  expect run_on(billed, live, options) == all_right
+}
+
+test "a name is kept if a feature could have it, and else refused" (char: Char, position: u8)
+    with scenarios {
+  // No command line can hold U+0000.
+  if char != '\u{0}' { with_example(() => expect_kept_or_refused(char, position)) }
+}
+
+test "so is one with a comma, a space or a control character, wherever that is" with scenarios {
+  char: Char = each(',', ' ', '\t', '\n', '\r', '\u{1b}', '\u{7f}', '\u{85}', '\u{a0}', '\u{3000}')
+  position: u8 = each(0, 1, 2)
+  with_example(() => expect_kept_or_refused(char, position))
 }
