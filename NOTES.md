@@ -27,7 +27,7 @@ The owner has decided these:
 - Billing manages all of the network's features but those that `--keep` names. Any other that the catalog doesn't list is stray, and is switched off.
 - A kept feature that's on and isn't paid for stays as it is, with its amount and pool, and gets no step. A line with nothing else wrong is right, and doesn't wait.
 - Keeping isn't buying: it switches nothing on, meets no requirement and lifts no hold. A kept feature that's paid for is switched on or adjusted like any other.
-- A kept name is matched exactly, may be repeated and needn't be known anywhere. An empty one stops the run.
+- A kept name is matched exactly, may be repeated and needn't be known anywhere unless it has a comma. One that no feature could have stops the run.
 - If a family's payer is held for a contradiction, the others are each judged alone, and keep the shared bundles that are billed.
 - A row's status is `active`, `suspended` or `ended`, and any other stops the run.
 - The day judged comes only from `--as-of`, and never from the clock.
@@ -53,7 +53,7 @@ The rest are the program's own choices:
 - The network may repeat a row, but two different settings for a line's feature stop the run.
 - CSV columns may come in any order. Other columns, and spaces and tabs around a cell, are ignored, even around a line's name. A needed column or a date column that's there twice stops the run.
 - If both date headings are misspelled, the message gives the one for `starts`.
-- A kept name isn't trimmed or split at commas, so one with spaces around it matches nothing.
+- A kept name is refused by the rule for a feature's name in the files. So any Unicode space pads it, and a line separator, a mark that changes the direction of text or a byte that isn't UTF-8 counts as a control character.
 - The message about a wrong row count gives its numbers without commas, as the option takes them.
 - A message about a row that spans several lines of the file gives the first of them.
 - Dates run from 0000-01-01 to 9999-12-31. A row that ends on the last of those changes on a day that's reported as 10000-01-01.

@@ -136,7 +136,9 @@ Line 555-0103 now keeps its unpaid `roaming`. Line 555-0101 is held, since it ha
 - **If a kept feature is [in the way](#the-repair-list) of one that's paid for and off, the line is held,** and the report names both. A suspended or waiting line gets no steps anyway, so it's still reported as that.
 - **What a kept feature relies on isn't kept with it.** If a line's plans have all ended, `--keep roaming` leaves `roaming` on while `data` goes off. Keep both if you need both.
 
-The name is matched exactly, and needn't be in the catalog or on any line, so a misspelled one keeps nothing. An empty name stops the run with code 2.
+The name is matched exactly, and needn't be in the catalog or on any line, so a misspelled one keeps nothing. But the run stops with code 2 for a name that:
+- no feature could have, as it's blank or padded, or holds a control character such as a carriage return
+- has a comma, unless the catalog or the network's export has a feature of exactly that name.
 
 ## The repair list
 Apply each line's steps in order, and stop that line if one fails. `on` and `adjust` give the new setting, and `adjust` changes it in place. A step's cause is `plan_change`, `early` or `stray`.
@@ -198,7 +200,7 @@ In these rules about order, a leftover *relies on* what the ended bundles that g
 **Only tested:**
 - reading the three files, and refusing a catalog that makes no sense
 - reading and refusing dates and their headings, and judging every row by the `--as-of` and `--settle` that were given
-- reading `--keep`, refusing an empty name, and passing the names on for every line
+- reading `--keep`, refusing the names that stop the run, and passing the names on for every line
 - what counts as a row, and that the right counts change nothing
 - the messages about a wrong count or a character in a name, and that no report is printed with them
 - going through every line, and writing its steps into the report and the repair list, with the totals and the exit code

@@ -7,10 +7,10 @@ import ./audit { Audit }
 import ./billing
 import ./catalog
 import ./csv_rows { RowCount }
+import ./kept_names
+import ./names { Name }
 import ./network
 import ./term { SettleDays }
-
-type KeptFeature = Text where not it.is_empty(), "can't be empty"
 
 // Compares what customers have bought with what the network has switched on, and lists the repairs.
 data Options {
@@ -23,7 +23,7 @@ data Options {
   as_of: Date?,             // the day to judge, as YYYY-MM-DD, which is needed if billing has dates
   // wait if a line changes fewer than DAYS days from that day (0 to 365, default 0)
   settle: SettleDays?,
-  keep: List<KeptFeature>,  // never switch FEATURE off, on any line
+  keep: List<Name>,  // never switch FEATURE off, on any line
 } where settle is none or as_of is not none, "--settle needs --as-of"
 
 Options is cli.Cli {
@@ -66,6 +66,7 @@ fn audit_files(options: Options) -> Audit {
     fail invalid(options.network, "{e}")
   }
 
+  kept_names.check(options.keep, offers, live) catch e { fail Failure.bad_input("{e}") }
   audit.run(billed, live, Set.of(options.keep))
 }
 

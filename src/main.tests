@@ -782,7 +782,7 @@ test "--keep needs a name" with scenarios {
     for empty in ["--keep ''", "--keep="] {
       expect_stopped(
         run_on(heading + "555-0561,,basic,active", live, "--keep voicemail {empty}"),
-        "--keep: can't be empty (see --help)",
+        not_a_name,
       )
     }
   })

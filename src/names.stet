@@ -1,4 +1,4 @@
-// The name of a line, a family, a bundle or a feature, as an input file gives it. Names are
+// The name of a line, a family, a bundle or a feature, as an input gives it. Names are
 // compared exactly and printed as they are, so padding and control characters are refused.
 import unicode
 
