@@ -901,3 +901,31 @@ test "so is one with a comma, a space or a control character, wherever that is" 
   position: u8 = each(0, 1, 2)
   with_example(() => expect_kept_or_refused(char, position))
 }
+
+test "a second billing export stops the run" with scenarios {
+  live = network_of([("555-0621", "{on_basic} voice_3g,,")])
+  with_example(() => {
+    write_file("addons", heading + "555-0621,,classic_voice,active")
+    expect_stopped(
+      run_on(heading + "555-0621,,basic,active", live, "--billing addons"),
+      "--billing was given twice (see --help)",
+    )
+  })
+}
+
+test "no option but --keep can be given twice, even with the same value" with scenarios {
+  all_options = "{command} --billing-rows 13 --network-rows 20 --as-of 2027-01-08 --settle 0"
+  with_example(() => {
+    for pair in all_options.words().list().chunks(2) {
+      for again in [pair.join(" "), pair.join("=")] {
+        expect_stopped(
+          run_command("{all_options} {again}"),
+          "{pair[0]} was given twice (see --help)",
+        )
+      }
+    }
+
+    expect run_command("{all_options} --keep telex --keep telex")
+      == CommandResult { exit_code: 1, stdout: fixtures.report_file }
+  })
+}
