@@ -24,6 +24,8 @@ That saves [this repair list](example/repairs.csv), and prints:
       no_data excludes data, which basic grants
     5 lines: 1 right, 3 to repair in 8 steps, 1 held
 
+Only `--keep` may be repeated. Any other option that takes a value stops the run with code 2 if it's given twice, even with the same value, so billing has to come as one export.
+
 | Exit code | Meaning |
 |-|-|
 | 0 | The list is saved, and no line is held. Some may be suspended or waiting. |
@@ -201,6 +203,7 @@ In these rules about order, a leftover *relies on* what the ended bundles that g
 - reading the three files, and refusing a catalog that makes no sense
 - reading and refusing dates and their headings, and judging every row by the `--as-of` and `--settle` that were given
 - reading `--keep`, refusing the names that stop the run, and passing the names on for every line
+- refusing an option that's given twice
 - what counts as a row, and that the right counts change nothing
 - the messages about a wrong count or a character in a name, and that no report is printed with them
 - going through every line, and writing its steps into the report and the repair list, with the totals and the exit code

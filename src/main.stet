@@ -96,7 +96,7 @@ fn run(options: Options) -> u8 {
 }
 
 fn main() -> u8 {
-  options = cli.read<Options>("linecheck") catch e { return cli.report(e) }
+  options = cli.read<Options>("linecheck", reject_repeats: true) catch e { return cli.report(e) }
   run(options) catch failure {
     match failure {
       :bad_input(message) => io.report(2, "linecheck: {system.unquoted_line(message)}")
