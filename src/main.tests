@@ -929,3 +929,61 @@ test "no option but --keep can be given twice, even with the same value" with sc
       == CommandResult { exit_code: 1, stdout: fixtures.report_file }
   })
 }
+
+test "a kept feature that's on, and that an active bundle excludes, holds the line" with scenarios {
+  bars = `"no_roaming": {"excludes": ["roaming"]}, `
+    + `"family_bar": {"shared": true, "excludes": ["roaming"]}, `
+  billed = dated_heading + """
+    555-0631,,basic,active,,
+    555-0631,,no_roaming,active,,
+    555-0631,,no_roaming,active,,
+    555-0632,,basic,active,,
+    555-0632,,hd_voice,active,,
+    555-0633,,basic,active,,
+    555-0633,,hd_voice,active,,
+    555-0634,,basic,active,,
+    555-0634,,no_roaming,ended,,
+    555-0634,,no_roaming,active,2027-02-01,
+    555-0635,,basic,suspended,,
+    555-0635,,no_roaming,active,,
+    555-0636,,basic,active,,
+    555-0636,,no_roaming,active,2027-01-08,
+    555-0637,lee,basic,active,,
+    555-0637,lee,family_bar,active,,
+    555-0638,lee,basic,active,,
+    555-0638,lee,no_roaming,active,,
+    """
+  roaming = "{on_basic} roaming,,"
+  live = network_of([
+    ("555-0631", roaming),
+    ("555-0632", "{on_basic} volte,, voice_3g,, fax,,"),
+    ("555-0633", "{on_basic} voice_3g,,"),
+    ("555-0634", roaming),
+    ("555-0635", roaming),
+    ("555-0636", roaming),
+    ("555-0637", on_basic),
+    ("555-0638", roaming),
+  ])
+  report = """
+    555-0631: held for a person
+      no_roaming excludes roaming, which is kept
+    555-0632: held for a person
+      hd_voice excludes voice_3g, which is kept
+    555-0633: held for a person
+      volte can't come on beside what's kept: voice_3g
+    555-0635: suspended
+      still on: data, data_gb, sms
+    555-0636: waiting for a change on 2027-01-08
+    555-0638: held for a person
+      family_bar excludes roaming, which is kept
+      no_roaming excludes roaming, which is kept
+    8 lines: 2 right, 0 to repair in 0 steps, 4 held, 1 suspended, 1 waiting
+
+    """
+  with_example(() => {
+    write_file("catalog", fixtures.catalog_file.replace(`"basic":`, bars + `"basic":`))
+    expect run_on(billed, live, "--as-of 2027-01-08 --settle 2 --keep roaming --keep voice_3g")
+      == CommandResult { exit_code: 1, stdout: report }
+    expect read_file("repairs") == "step,line,action,feature,amount,pool,cause\n"
+  })
+}
