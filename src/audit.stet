@@ -6,7 +6,7 @@ import ./explanation { Explanation, explain }
 import ./names { LineName }
 import ./network { Settings }
 import ./steps { Step, setting_after }
-import ./subscription { is_as_billed, is_in_doubt, is_paid_for, rows_of }
+import ./subscription { is_as_billed, is_excluded, is_in_doubt, is_paid_for, rows_of }
 import ./term { ChangeDay, change_date }
 
 // `report` is for people, and `repair_list` is CSV for whatever applies the repairs.
@@ -38,6 +38,15 @@ fn examine(billing: Billing, line: LineName, live: Settings, keep: Set<Text>) ->
         after == live.get(feature)
       } else {
         is_as_billed(billing.catalog, billing.rows, line, feature, after)
+      }
+    }
+  }
+
+  // A line is never right or repaired while something stays on that one of its bundles excludes.
+  claim if result is :right | :repairs(_) {
+    every feature: Text {
+      if is_excluded(billing.catalog, billing.rows, line, feature) {
+        setting_after(live, result.steps(), feature) is none
       }
     }
   }

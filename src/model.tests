@@ -408,6 +408,7 @@ fn World.check_line(self, line: Str, found: audit.Audit) {
   expect said.size == if rows.is_empty() { 0 } else { rows.size + 1 }
   apply(rows, bought, unbought, wanted, edit live)
   expect live == wanted
+  expect not bought.any(offer => offer.excludes.any(feature => live.has(feature)))
 
   // With no exclusions in play, switching off comes last.
   if @offers.all((_, offer) => offer.excludes.is_empty()) {

@@ -140,6 +140,15 @@ pub spec fn is_paid_for(catalog: Catalog, rows: [Subscription], line: Text, feat
   }
 }
 
+// Whether any row that applies to the line excludes the feature.
+pub spec fn is_excluded(catalog: Catalog, rows: [Subscription], line: Text, feature: Text) -> Bool {
+  any row in rows {
+    applies(catalog, rows, row, line)
+      and catalog.bundles.get(row.bundle) is some(bundle)
+      and bundle.excludes.has(feature)
+  }
+}
+
 pub spec fn allowance(catalog: Catalog, name: Text, feature: Text) -> Int {
   bundle = catalog.bundles.get(name) else return 0
   bundle.allowances.get(feature) else 0
