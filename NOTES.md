@@ -18,6 +18,7 @@
 11. With no dates and no suspended rows, the report, the list and the exit code are the same on any day, and with any `--settle`.
 12. No step ever switches off a feature that I asked to keep.
 13. Without `--keep`, nothing is kept, and no line is held for a kept feature.
+14. My line is never called right, or repaired, while a feature that one of my active bundles excludes stays on.
 
 ## Other rules
 The owner has decided these:
@@ -25,7 +26,7 @@ The owner has decided these:
 - "Excludes" is a sales rule, and also means that the network can't run both. The old feature goes off just before the new one comes on, so there's a short gap in it and in what relied on it.
 - A bundle that's billed twice is two purchases, so its allowances count twice.
 - Billing manages all of the network's features but those that `--keep` names. Any other that the catalog doesn't list is stray, and is switched off.
-- A kept feature that's on and isn't paid for stays as it is, with its amount and pool, and gets no step. A line with nothing else wrong is right, and doesn't wait.
+- A kept feature that's on and isn't paid for stays as it is, with its amount and pool, and gets no step. If one of the line's active bundles excludes it, the line is held, unless it's suspended or has a change that's near. Otherwise a line with nothing else wrong is right, and doesn't wait.
 - Keeping isn't buying: it switches nothing on, meets no requirement and lifts no hold. A kept feature that's paid for is switched on or adjusted like any other.
 - A kept name is matched exactly, may be repeated and needn't be known anywhere unless it has a comma. One that no feature could have stops the run.
 - If a family's payer is held for a contradiction, the others are each judged alone, and keep the shared bundles that are billed.

@@ -133,9 +133,11 @@ it prints:
 
 Line 555-0103 now keeps its unpaid `roaming`. Line 555-0101 is held, since it has bought `hd_voice`, which excludes `voice_3g`.
 
-- A kept feature that's on and isn't paid for stays as it is, with its amount and pool. It gets no step, and isn't reported. A line with nothing else wrong is right, and doesn't wait.
+- A kept feature that's on and isn't paid for stays as it is, with its amount and pool. It gets no step, and isn't reported. A line with nothing else wrong is right, and doesn't wait. The two holds below are the exceptions.
 - Keeping isn't buying. A kept feature comes on or is adjusted only if it's paid for. It meets no bundle's requirement, lifts no hold and doesn't change `still on`.
-- **If a kept feature is [in the way](#the-repair-list) of one that's paid for and off, the line is held,** and the report names both. A suspended or waiting line gets no steps anyway, so it's still reported as that.
+- **If a kept feature is [in the way](#the-repair-list) of one that's paid for and off, the line is held,** and the report names both.
+- **If one of a line's active bundles excludes a kept feature that's on, the line is held,** since the customer's bar doesn't work. Shared bundles count, and ended and upcoming ones don't. The report gives each such bundle and feature once, as in `no_roaming excludes roaming, which is kept`, unless the line is held for another reason.
+- Both holds come last. A suspended line is still reported as suspended, and one with a change that's near enough for `--settle` waits.
 - **What a kept feature relies on isn't kept with it.** If a line's plans have all ended, `--keep roaming` leaves `roaming` on while `data` goes off. Keep both if you need both.
 
 The name is matched exactly, and needn't be in the catalog or on any line, so a misspelled one keeps nothing. But the run stops with code 2 for a name that:
@@ -160,7 +162,8 @@ A line is held, and gets no steps, if:
 - its missing features require each other, so that none can come first
 - billing has no record of it, or has it in two families
 - it or a member of its family pays for a bundle that isn't in the catalog, or for a shared bundle on a row that names no family
-- it isn't suspended or waiting, and a kept feature is in the way of a missing one.
+- it isn't suspended or waiting, and a kept feature is in the way of a missing one
+- it isn't suspended or waiting, and one of its active bundles excludes a kept feature that's on.
 
 ## What's proved, and what's tested
 **Proved of the row counts** (src/main.stet and src/csv_rows.stet): if you give an export's count, no list is saved unless exactly that many rows were read from it.
@@ -178,7 +181,7 @@ The other proofs are about what's decided for one line: its steps and their caus
 - Its ended bundles are exactly its own, the shared ones that have ended in any family that it has been in, and the shared ones of a family that it has left. Those that the catalog no longer lists are left out.
 
 **Proved of the holds** (src/audit.stet and src/decision.stet):
-- A line is held exactly when one of [the five reasons](#the-repair-list) applies, and then it has no steps.
+- A line is held exactly when one of [the six reasons](#the-repair-list) applies, and then it has no steps.
 
 **Proved of suspended and waiting lines** (src/audit.stet):
 - A line gets no steps if any of its rows is suspended, or changes fewer than DAYS days from the day judged.
@@ -187,6 +190,7 @@ The other proofs are about what's decided for one line: its steps and their caus
 
 **Proved of a line that's right or to repair** (src/audit.stet and src/decision.stet, by the rules in src/rules.stet):
 - It ends with exactly the features that billing's rows pay for, with the right amounts and pool, plus the other kept features that it had, as they were.
+- Nothing stays on that one of its active bundles excludes.
 - A kept feature is never switched off, and gets a step only if it's paid for. It may still stop working, if something that it needs goes off.
 - No step switches off a feature that's paid for, or touches one that's already right.
 - Each step finds its feature as it expects, and takes it straight to its final setting.

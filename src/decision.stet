@@ -1,6 +1,6 @@
 // Decides whether a line is repaired or held. The claims here are the promises made to customers,
 // in terms of what they bought.
-import ./account { Account, Contradiction }
+import ./account { Account, Contradiction, KeptExclusion }
 import ./catalog { Catalog }
 import ./network { Settings }
 import ./repair { Deadlock }
@@ -13,19 +13,24 @@ pub type Decision =
   | contradictory(List<Contradiction>)
   | deadlocked(Deadlock)
   | obstructed(List<Obstacle>)
+  | excludes_kept(List<KeptExclusion>)
 
 pub fn decide(catalog: Catalog, account: Account, live: Settings, keep: Set<Text>) -> Decision {
   claim (result is :contradictory(_)) == not account.is_consistent()
 
   // Any other line is repaired, unless some of its missing features all wait for each other, or
-  // else a kept feature is in the way of one.
+  // else a kept feature is in the way of one, or else its bundles exclude a kept feature that's on.
   claim if result is :deadlocked(deadlock) { rules.is_deadlock(account, live, deadlock.features) }
   claim every group: List<Text> {
     if rules.is_deadlock(account, live, group) { result is :contradictory(_) | :deadlocked(_) }
   }
 
-  claim if result is :repair(_) | :obstructed(_) {
+  claim if result is :repair(_) | :obstructed(_) | :excludes_kept(_) {
     (result is :obstructed(_)) == rules.is_obstructed(catalog, account, live, keep)
+  }
+
+  claim if result is :repair(_) | :excludes_kept(_) {
+    (result is :excludes_kept(_)) == account.excludes_kept(live, keep)
   }
 
   // The line ends up with exactly what it bought, and any other kept feature as it was.
@@ -80,8 +85,9 @@ pub fn decide(catalog: Catalog, account: Account, live: Settings, keep: Set<Text
 
   wanted = account.entitlement(catalog.features)
   obstacles = surplus.obstacles(catalog, account, live, wanted, keep)
+  exclusions = account.kept_exclusions(live, keep)
   {
-    if obstacles.is_empty() {
+    if obstacles.is_empty() and exclusions.is_empty() {
       return :repair(repair.plan(catalog, account, live, wanted, keep))
     }
 
@@ -91,5 +97,5 @@ pub fn decide(catalog: Catalog, account: Account, live: Settings, keep: Set<Text
     return :deadlocked(deadlock)
   }
 
-  :obstructed(obstacles)
+  if obstacles.is_empty() { :excludes_kept(exclusions) } else { :obstructed(obstacles) }
 }

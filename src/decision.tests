@@ -29,19 +29,33 @@ test "a kept feature obstructs a missing one, whichever of them excludes the oth
     == :obstructed([Obstacle { missing: "voice_3g", kept: ["volte"] }])
 }
 
-test "a kept feature obstructs nothing that's on already" {
-  expect keeping("voice_3g", buying("basic hd_voice"), "sms data data_gb=2 volte voice_3g")
+test "beside a feature that's on already, only an active bundle's exclusion counts" {
+  live = "sms data data_gb=2 volte voice_3g"
+  expect keeping("voice_3g", buying("basic hd_voice"), live)
+    == :excludes_kept([KeptExclusion { bundle: "hd_voice", feature: "voice_3g" }])
+  expect keeping("volte", buying("basic classic_voice", ended: each("", "hd_voice")), live)
     == :repair([])
+}
+
+test "a line with an obstacle gains no reason from an excluded feature" {
+  var account = buying("basic hd_voice")
+  account.active.push(Purchase { name: "no_fax", bundle: Frozen.of(Bundle { excludes: ["fax"] }) })
+  expect decide(example_catalog(), account, running("fax voice_3g"), Set.of(["fax", "voice_3g"]))
+    == :obstructed([Obstacle { missing: "volte", kept: ["voice_3g"] }])
 }
 
 test "a kept feature meets no requirement" {
   expect keeping("data", buying("travel"), "data") == :contradictory([:unmet("travel", "data")])
 }
 
-test "a deadlock comes before an obstacle" {
+test "a deadlock comes before an obstacle, or an excluded feature that's kept" {
   var account = buying("basic hd_voice")
   circle = Frozen.of(Bundle { grants: ["data"], requires: ["volte"] })
   account.active.push(Purchase { name: "circle", bundle: circle })
   expect keeping("voice_3g", account, "sms data_gb=2 voice_3g")
+    == :deadlocked(Deadlock { features: ["data", "volte"] })
+
+  account.active.push(Purchase { name: "no_fax", bundle: Frozen.of(Bundle { excludes: ["fax"] }) })
+  expect keeping("fax", account, "sms data_gb=2 fax")
     == :deadlocked(Deadlock { features: ["data", "volte"] })
 }

@@ -194,11 +194,21 @@ fn World.granting(self, line: Str, state: Str, feature: Str) -> List<Sale> {
   })
 }
 
+// The report's reason for each kept feature that's on, and that one of the line's offers excludes.
+fn World.excluded_and_kept(self, line: Str) -> List<Text> {
+  active = @sales_of(line).filter(sale => sale.is_active())
+  Set.of(active.map(sale => sale.bundle)).keys().sorted().flat_map(name => {
+    @offers[name].excludes
+      .filter(feature => @keep.has(feature) and @live[line].has(feature))
+      .map(feature => "  {name} excludes {feature}, which is kept")
+  })
+}
+
 // What the report says of a line that isn't held, if it has to be left alone.
 fn World.left_alone(self, line: Str, wanted: Live) -> List<Text>? {
   sales = @sales_of(line)
   if not sales.any(sale => sale.state() == "suspended") {
-    if @live[line] == wanted { return none }
+    if @live[line] == wanted and @excluded_and_kept(line).is_empty() { return none }
     changes = sales.filter_map(sale => sale.starts)
       + sales.filter_map(sale => sale.ends).map(last => last + 1)
     latest = try changes.filter(day => -@settle < day < @settle).max()
@@ -397,14 +407,24 @@ fn World.check_line(self, line: Str, found: audit.Audit) {
 
   is_obstructed = @left_alone(line, wanted) is none
     and wanted.any((feature, _) => not live.has(feature) and is_in_way(kept, live, feature))
-  expect is_held == (is_obstructed or not can_all_start(bought, wanted, live))
-  if is_held { return }
   said = section(found.report, line)
+  if is_obstructed or not can_all_start(bought, wanted, live) {
+    expect is_held and not said.any(reason => reason.ends_with("which is kept"))
+    return
+  }
+
   if @left_alone(line, wanted) is some(expected) {
     expect said == expected and rows.is_empty()
     return
   }
 
+  reasons = @excluded_and_kept(line)
+  if not reasons.is_empty() {
+    expect said == ["{line}: held for a person"] + reasons
+    return
+  }
+
+  expect not is_held
   expect said.size == if rows.is_empty() { 0 } else { rows.size + 1 }
   apply(rows, bought, unbought, wanted, edit live)
   expect live == wanted

@@ -55,10 +55,12 @@ many_kept=$(awk 'BEGIN { for (at = 0; at < 10000; at++) printf "--keep other%d "
 with_large_catalog "kept" "calls,active" "sms data fax" "$three_each" "$many_kept --keep sms"
 with_large_catalog "kept, and in the way" "barred,active" "sms data" \
   "1: 50000 lines: 0 right 0 to repair in 0 steps 50000 held" "$many_kept --keep sms"
+with_large_catalog "kept, and excluded" "plan1,active" "sms data bar" \
+  "1: 50000 lines: 0 right 0 to repair in 0 steps 50000 held" "$many_kept --keep bar"
 
 # Only the network's last line has these, so each name mustn't be looked for on every line.
 awk 'BEGIN { for (at = 0; at < 10000; at++) print "49999,\"old," at "\",," }' >> network.csv
-expect_in_time "kept, with commas" "0: 50000 lines: 0 right 50000 to repair in 150000 steps 0 held" \
+expect_in_time "kept, with commas" "0: 50000 lines: 0 right 50000 to repair in 50000 steps 0 held" \
   "$(awk 'BEGIN { for (at = 0; at < 10000; at++) printf "--keep old,%d ", at }')"
 
 # One line has swapped all of its add-ons for others. Takes the case's name, a rule for each old
