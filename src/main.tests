@@ -987,3 +987,17 @@ test "a kept feature that's on, and that an active bundle excludes, holds the li
     expect read_file("repairs") == "step,line,action,feature,amount,pool,cause\n"
   })
 }
+
+const looks_like_list =
+  "this looks like a repair list, since it has the columns step, action and cause"
+
+test "swapping --network and --repairs stops the run, and leaves both files" with scenarios {
+  list =
+    "step,line,action,feature,amount,pool,cause" + each("\n1,555-0641,off,roaming,,,stray\n", "")
+  with_example(() => {
+    write_file("repairs", list)
+    expect run_command("--catalog catalog --billing billing --network repairs --repairs network")
+      == CommandResult { exit_code: 2, stderr: "linecheck: repairs: {looks_like_list}\n" }
+    expect read_file("network") == fixtures.network_file and read_file("repairs") == list
+  })
+}
