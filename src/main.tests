@@ -1001,3 +1001,21 @@ test "swapping --network and --repairs stops the run, and leaves both files" wit
     expect read_file("network") == fixtures.network_file and read_file("repairs") == list
   })
 }
+
+test "no list that a run saves can take an input's place" (seed: u64) with scenarios {
+  var rng = random.new(seed)
+  billed = export_of(edit rng, fixtures.billing_file, random_rows(edit rng, fixtures.billing_file))
+  live = export_of(edit rng, fixtures.network_file, random_rows(edit rng, fixtures.network_file))
+  files: List<Text> = ["catalog", "billing", "network", "repairs"]
+  with_example(() => {
+    expect run_on(billed, live).exit_code <= 1
+    before = files.map(file => read_file(file))
+    for input in files[..3] {
+      others = inputs.replace("--{input} {input}", "--{input} repairs")
+      result = run_command("{others} --repairs {input}")
+      expect result.exit_code == 2 and result.stdout == ""
+      expect result.stderr.starts_with("linecheck: repairs: ")
+      expect files.map(file => read_file(file)) == before
+    }
+  })
+}
