@@ -49,7 +49,7 @@ All are UTF-8, and [example/](example) has one of each. Names are matched exactl
 
 **Billing** is CSV with `line,family,bundle,status`, and a row for each subscription. It may also have [dates](#dates-and-suspensions). The status is `active`, `suspended` or `ended`. A line is in the family that its active rows name, if any. Ended rows grant nothing, but tell a half-finished plan change from a stray feature.
 
-**The network** is CSV with `line,feature,amount,pool`, and a row for each feature that's on. A switch leaves the last two blank. For a pool, each member's row has the pool's total and the family's name.
+**The network** is CSV with `line,feature,amount,pool`, and a row for each feature that's on. A switch leaves the last two blank. For a pool, each member's row has the pool's total and the family's name. If it has all of the columns `step`, `action` and `cause`, even with no rows, it looks like a repair list, and the run stops with code 2.
 
 ### Damaged exports
 **Give both row counts on every run,** with `--billing-rows N` and `--network-rows N`. Each is optional. Take N from the system that wrote the export, since counting the file proves nothing. If the file has fewer rows or more, the run stops with code 2:
@@ -204,7 +204,7 @@ The other proofs are about what's decided for one line: its steps and their caus
 In these rules about order, a leftover *relies on* what the ended bundles that granted it require. A stray feature relies on what any bundle that grants it requires. A chain counts only while every feature in it is on and unbought. So if `volte` is already off, `data` may go off before `wifi_calling`.
 
 **Only tested:**
-- reading the three files, and refusing a catalog that makes no sense
+- reading the three files, and refusing a catalog that makes no sense, or a repair list in an input's place
 - reading and refusing dates and their headings, and judging every row by the `--as-of` and `--settle` that were given
 - reading `--keep`, refusing the names that stop the run, and passing the names on for every line
 - refusing an option that's given twice

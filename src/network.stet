@@ -1,6 +1,6 @@
 // What the network has switched on.
 import csv
-import ./csv_rows { RowCount }
+import ./csv_rows { RowCount, has_column }
 import ./names { LineName, Name }
 
 // How a feature is set while it's on. A switch has no amount, and `pool` names the family that
@@ -29,6 +29,19 @@ pub SetTwice is Shown {
   }
 }
 
+pub data RepairListGiven {}
+
+pub RepairListGiven is Shown {
+  fn text(self) -> Text {
+    "this looks like a repair list, since it has the columns step, action and cause"
+  }
+}
+
+// A repair list has all of a Row's columns, so only its others tell it from an export.
+fn check_headings(headings: [Text]) {
+  if ["step", "action", "cause"].all(name => has_column(headings, name)) { fail RepairListGiven {} }
+}
+
 // Returns the settings of each line.
 pub fn parse(text: Str, expected_rows: RowCount? = none) -> Map<LineName, Settings> {
   claim if succeeds and expected_rows is some(expected) {
@@ -36,19 +49,13 @@ pub fn parse(text: Str, expected_rows: RowCount? = none) -> Map<LineName, Settin
   }
 
   var lines = Map<LineName, Settings>()
-  csv_rows.each_row<Row>(
-    text,
-    [],
-    expected_rows,
-    _ => {},
-    (row, file_line) => {
-      setting = Setting { amount: row.amount, pool: row.pool }
-      edit settings = lines.get_or_insert(row.line, Map())
-      if settings.get_or_insert(row.feature, setting) != setting {
-        fail SetTwice { file_line, line: row.line, feature: row.feature }
-      }
-    },
-  )
+  csv_rows.each_row<Row>(text, [], expected_rows, check_headings, (row, file_line) => {
+    setting = Setting { amount: row.amount, pool: row.pool }
+    edit settings = lines.get_or_insert(row.line, Map())
+    if settings.get_or_insert(row.feature, setting) != setting {
+      fail SetTwice { file_line, line: row.line, feature: row.feature }
+    }
+  })
 
   lines
 }
