@@ -1019,3 +1019,25 @@ test "no list that a run saves can take an input's place" (seed: u64) with scena
     }
   })
 }
+
+test "inputs that only come close to a slip are read as they are" with scenarios {
+  billed = """
+    line,family,bundle,status,ends,end_date,restarts
+    555-0651,,basic,ended,2027-01-31,2026-12-15,2
+    """
+  live = """
+    line,feature,amount,pool,action,cause
+    555-0651,sms,,,set,sale
+    555-0651,data,,,set,sale
+    555-0651,data_gb,2,,set,sale
+    555-0651,"fax,old",,,set,test
+    555-0651,hotspot,,,set,test
+    """
+  with_example(() => {
+    expect run_on(billed, live, "--as-of 2027-01-08 --keep fax,old --keep telex --keep telex")
+      == CommandResult {
+        stdout: "555-0651: to repair\n  1. switch off hotspot (stray: no purchase grants it)\n"
+          + "1 line: 0 right, 1 to repair in 1 step, 0 held\n",
+      }
+  })
+}
