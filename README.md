@@ -168,6 +168,8 @@ A line is held, and gets no steps, if:
 ## What's proved, and what's tested
 **Proved of the row counts** (src/main.stet and src/csv_rows.stet): if you give an export's count, no list is saved unless exactly that many rows were read from it.
 
+**Proved of a run that stops** (src/main.stet): no file is written until both exports have been read without a mistake, and the kept names have passed their check. Spotting each mistake is only tested.
+
 **Checked as each row is read:** a line's name is printable ASCII. The repair list's rows have a type that takes no other name (src/names.stet).
 
 **Proved of one row's status and dates** (src/term.stet):

@@ -88,6 +88,9 @@ fn run(options: Options) -> u8 {
       and network.parse(expected_rows: options.network_rows) returned _
   }
 
+  // Nor until the kept names have been checked against the inputs.
+  claim before deliver(_, _) { kept_names.check returned _ }
+
   claim never uses files except [io.is_same_file, io.read_text, deliver]
 
   found = audit_files(options)
