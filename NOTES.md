@@ -1,8 +1,7 @@
 # Notes
 
 ## Open questions
-1. **What if a kept feature is in the way of one that's paid for and off?** Say `--keep voice_3g`, on a line that has bought `hd_voice` and still lacks `volte`. Rule 12 forbids switching `voice_3g` off, and rule 2 forbids switching `volte` on beside it. For now the line is held with no steps, and the report names both features, though the ticket has it never mention a kept one. A suspended or waiting line gets no steps anyway, so it's reported as before.
-2. **Should what a kept feature relies on stay on too?** Say `--keep roaming`, on a line whose `plus` has ended. For now the unpaid `data` goes off, as rule 1 says, so `roaming` stays on and may not work. Keeping `data` as well avoids that.
+None.
 
 ## Rules that must always hold
 1. If my line is repaired, it ends with exactly what's paid for on the day judged, with my family's allowances, plus the kept features that it already had.
@@ -19,6 +18,7 @@
 12. No step ever switches off a feature that I asked to keep.
 13. Without `--keep`, nothing is kept, and no line is held for a kept feature.
 14. My line is never called right, or repaired, while a feature that one of my active bundles excludes stays on.
+15. A run that stops for a wrong option or input leaves every file as it was.
 
 ## Other rules
 The owner has decided these:
@@ -27,6 +27,8 @@ The owner has decided these:
 - A bundle that's billed twice is two purchases, so its allowances count twice.
 - Billing manages all of the network's features but those that `--keep` names. Any other that the catalog doesn't list is stray, and is switched off.
 - A kept feature that's on and isn't paid for stays as it is, with its amount and pool, and gets no step. If one of the line's active bundles excludes it, the line is held, unless it's suspended or has a change that's near. Otherwise a line with nothing else wrong is right, and doesn't wait.
+- A kept feature in the way of one that's paid for and off holds the line, even by an ended bundle's exclusion.
+- What a kept feature relies on isn't kept with it.
 - Keeping isn't buying: it switches nothing on, meets no requirement and lifts no hold. A kept feature that's paid for is switched on or adjusted like any other.
 - A kept name is matched exactly, may be repeated and needn't be known anywhere unless it has a comma. One that no feature could have stops the run.
 - If a family's payer is held for a contradiction, the others are each judged alone, and keep the shared bundles that are billed.
@@ -42,7 +44,7 @@ The owner has decided these:
 The rest are the program's own choices:
 - A difference is a half-finished plan change if the customer lacks something that's paid for, or if an ended bundle granted the feature. Any other is early or stray.
 - For a line that has left a family, that family's shared bundles count as ended.
-- An ended bundle's exclusions affect the order of the steps, but never hold a line.
+- An ended bundle's exclusions affect the order of the steps, and hold a line only if they put a kept feature in a missing one's way.
 - An ended bundle that's no longer in the catalog is ignored.
 - A line that's held for being in two families still shares its bundles, each with the family on its row.
 - A missing feature waits for its indirect prerequisites even if the feature between them is already on.
@@ -53,6 +55,7 @@ The rest are the program's own choices:
 - A change of pool is a cut only if the amount falls.
 - The network may repeat a row, but two different settings for a line's feature stop the run.
 - CSV columns may come in any order. Other columns, and spaces and tabs around a cell, are ignored, even around a line's name. A needed column or a date column that's there twice stops the run.
+- A heading is a column's only if it's exactly that name, apart from spaces and tabs around it. So `ends` with a line break after it is misspelled, and `Step` isn't a repair list's column.
 - If both date headings are misspelled, the message gives the one for `starts`.
 - A kept name is refused by the rule for a feature's name in the files. So any Unicode space pads it, and a line separator, a mark that changes the direction of text or a byte that isn't UTF-8 counts as a control character.
 - The message about a wrong row count gives its numbers without commas, as the option takes them.
