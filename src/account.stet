@@ -126,6 +126,7 @@ pub fn Account.contradictions(self) -> List<Contradiction> {
 pub fn Account.kept_exclusions(self, live: Settings, keep: Set<Text>) -> List<KeptExclusion> {
   claim result.is_empty() == not @excludes_kept(live, keep)
 
+  if keep.is_empty() { return [] }
   @active.flat_map(purchase => {
     kept = purchase.bundle.excludes.filter(feature => keep.has(feature) and live.has(feature))
 
