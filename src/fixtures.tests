@@ -11,6 +11,13 @@ pub const repairs_file: Str = embed "../example/repairs.csv"
 
 pub fn example_catalog() -> Catalog { catalog.parse(catalog_file) }
 
+// The example's catalog, with some more entries of JSON for its bundles and its features.
+pub fn catalog_with(bundles: [Text], features: [Text] = []) -> Text {
+  catalog_file
+    .replace(`"basic":`, (bundles + [`"basic":`]).join(", "))
+    .replace(`"sms":`, (features + [`"sms":`]).join(", "))
+}
+
 fn purchases(names: Str) -> List<Purchase> {
   bundles = example_catalog().bundles
   names.words().list().map(name => Purchase { name, bundle: bundles[name] })
