@@ -22,13 +22,6 @@ pub Contradiction is Shown {
   }
 }
 
-// An active bundle excludes a feature that's on, and that no step may switch off.
-pub data KeptExclusion { bundle: Text, feature: Text }
-
-pub KeptExclusion is Shown {
-  fn text(self) -> Text { "{@bundle} excludes {@feature}, which is kept" }
-}
-
 pub spec fn Account.is_bought(self, feature: Text) -> Bool {
   any purchase in @active {
     purchase.bundle.grants.has(feature) or purchase.bundle.allowances.has(feature)
@@ -50,12 +43,6 @@ pub spec fn Account.is_consistent(self) -> Bool {
   every purchase in @active {
     (every feature in purchase.bundle.requires { @is_bought(feature) })
       and (every feature in purchase.bundle.excludes { not @is_bought(feature) })
-  }
-}
-
-pub spec fn Account.excludes_kept(self, live: Settings, keep: Set<Text>) -> Bool {
-  any purchase in @active {
-    any feature in purchase.bundle.excludes { keep.has(feature) and live.has(feature) }
   }
 }
 
@@ -121,16 +108,4 @@ pub fn Account.contradictions(self) -> List<Contradiction> {
   }
 
   found
-}
-
-pub fn Account.kept_exclusions(self, live: Settings, keep: Set<Text>) -> List<KeptExclusion> {
-  claim result.is_empty() == not @excludes_kept(live, keep)
-
-  if keep.is_empty() { return [] }
-  @active.flat_map(purchase => {
-    kept = purchase.bundle.excludes.filter(feature => keep.has(feature) and live.has(feature))
-
-    // A bundle may list a feature twice.
-    Set.of(kept).keys().map(feature => KeptExclusion { bundle: purchase.name, feature })
-  })
 }

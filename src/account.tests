@@ -1,4 +1,4 @@
-import ./fixtures { buying, example_catalog, running }
+import ./fixtures { buying, example_catalog }
 
 fn Account.described(self) -> Text {
   settings = @entitlement(example_catalog().features)
@@ -31,12 +31,4 @@ test "every contradiction is found" {
 test "an ended bundle neither meets a requirement nor breaks an exclusion" {
   expect buying("travel", ended: "basic").contradictions() == [:unmet("travel", "data")]
   expect buying("plus hd_voice", ended: "classic_voice no_data").contradictions().is_empty()
-}
-
-test "each excluded feature that's kept and on is given once, in its bundle's order" {
-  bundle = Frozen.of(Bundle { excludes: ["telex", "sms", "fax", "telex", "roaming"] })
-  account = Account { active: [Purchase { name: "bars", bundle, count: 2 }] }
-  found = account.kept_exclusions(running("fax sms telex"), Set.of(["fax", "roaming", "telex"]))
-  expect found.map(exclusion => "{exclusion}")
-    == ["bars excludes telex, which is kept", "bars excludes fax, which is kept"]
 }

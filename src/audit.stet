@@ -108,7 +108,7 @@ fn examine(billing: Billing, line: LineName, live: Settings, keep: Set<Text>) ->
         :suspended(_) => true
         :waiting(_) => not steps.is_empty()
       }
-    } else if decided is :obstructed(_) | :excludes_kept(_) {
+    } else if decided is :kept_conflicts(_) {
       is_left_alone = any row in rows_of(billing.catalog, billing.rows, line) {
         row.state is :suspended or row.change is not none
       }
@@ -152,10 +152,10 @@ fn examine(billing: Billing, line: LineName, live: Settings, keep: Set<Text>) ->
   standing = billing.standing(line, account.family)
   match decide(billing.catalog, account, live, keep) {
     // A kept feature only holds a line that isn't suspended or waiting.
-    :repair(_) | :obstructed(_) | :excludes_kept(_) if standing.is_suspended() =>
+    :repair(_) | :kept_conflicts(_) if standing.is_suspended() =>
       :suspended(standing.still_on(billing.catalog, live))
     :repair([]) => :right
-    :repair(_) | :obstructed(_) | :excludes_kept(_) if standing.change is some(day) => :waiting(day)
+    :repair(_) | :kept_conflicts(_) if standing.change is some(day) => :waiting(day)
     :repair(steps) => {
       repairs = steps.map(step => {
         start = standing.next_start(billing.catalog, step.feature)
@@ -167,8 +167,7 @@ fn examine(billing: Billing, line: LineName, live: Settings, keep: Set<Text>) ->
     }
     :contradictory(contradictions) => :held(contradictions.map(reason => "{reason}"))
     :deadlocked(deadlock) => :held(["{deadlock}"])
-    :obstructed(obstacles) => :held(obstacles.map(obstacle => "{obstacle}"))
-    :excludes_kept(exclusions) => :held(exclusions.map(exclusion => "{exclusion}"))
+    :kept_conflicts(conflicts) => :held(conflicts.map(conflict => "{conflict}"))
   }
 }
 

@@ -1,19 +1,18 @@
 // Decides whether a line is repaired or held. The claims here are the promises made to customers,
 // in terms of what they bought.
-import ./account { Account, Contradiction, KeptExclusion }
+import ./account { Account, Contradiction }
 import ./catalog { Catalog }
+import ./kept_conflicts { KeptConflict }
 import ./network { Settings }
 import ./repair { Deadlock }
 import ./rules
 import ./steps { Step, setting_after }
-import ./surplus { Obstacle }
 
 pub type Decision =
   | repair(List<Step>)  // empty if the line is right already
   | contradictory(List<Contradiction>)
   | deadlocked(Deadlock)
-  | obstructed(List<Obstacle>)
-  | excludes_kept(List<KeptExclusion>)
+  | kept_conflicts(List<KeptConflict>)
 
 pub fn decide(catalog: Catalog, account: Account, live: Settings, keep: Set<Text>) -> Decision {
   claim (result is :contradictory(_)) == not account.is_consistent()
@@ -25,12 +24,16 @@ pub fn decide(catalog: Catalog, account: Account, live: Settings, keep: Set<Text
     if rules.is_deadlock(account, live, group) { result is :contradictory(_) | :deadlocked(_) }
   }
 
-  claim if result is :repair(_) | :obstructed(_) | :excludes_kept(_) {
-    (result is :obstructed(_)) == rules.is_obstructed(catalog, account, live, keep)
+  claim if result is :repair(_) | :kept_conflicts(_) {
+    (result is :kept_conflicts(_))
+      == (rules.is_obstructed(catalog, account, live, keep)
+        or rules.excludes_kept(account, live, keep))
   }
 
-  claim if result is :repair(_) | :excludes_kept(_) {
-    (result is :excludes_kept(_)) == account.excludes_kept(live, keep)
+  claim if result is :kept_conflicts(conflicts) {
+    not conflicts.is_empty() and every conflict in conflicts {
+      (conflict is :in_way(_, _)) == rules.is_obstructed(catalog, account, live, keep)
+    }
   }
 
   // The line ends up with exactly what it bought, and any other kept feature as it was.
@@ -84,10 +87,9 @@ pub fn decide(catalog: Catalog, account: Account, live: Settings, keep: Set<Text
   if not contradictions.is_empty() { return :contradictory(contradictions) }
 
   wanted = account.entitlement(catalog.features)
-  obstacles = surplus.obstacles(catalog, account, live, wanted, keep)
-  exclusions = account.kept_exclusions(live, keep)
+  conflicts = kept_conflicts.find(catalog, account, live, wanted, keep)
   {
-    if obstacles.is_empty() and exclusions.is_empty() {
+    if conflicts.is_empty() {
       return :repair(repair.plan(catalog, account, live, wanted, keep))
     }
 
@@ -97,5 +99,5 @@ pub fn decide(catalog: Catalog, account: Account, live: Settings, keep: Set<Text
     return :deadlocked(deadlock)
   }
 
-  if obstacles.is_empty() { :excludes_kept(exclusions) } else { :obstructed(obstacles) }
+  :kept_conflicts(conflicts)
 }

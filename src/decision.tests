@@ -22,33 +22,33 @@ fn keeping(kept: Text, account: Account, live: Str) -> Decision {
   decide(example_catalog(), account, running(live), Set.of([kept]))
 }
 
-test "a kept feature obstructs a missing one, whichever of them excludes the other" {
+test "a kept feature is in a missing one's way, whichever of them excludes the other" {
   expect keeping("voice_3g", buying("basic hd_voice"), "voice_3g")
-    == :obstructed([Obstacle { missing: "volte", kept: ["voice_3g"] }])
+    == :kept_conflicts([:in_way("volte", ["voice_3g"])])
   expect keeping("volte", buying("classic_voice", ended: each("", "hd_voice")), "volte")
-    == :obstructed([Obstacle { missing: "voice_3g", kept: ["volte"] }])
+    == :kept_conflicts([:in_way("voice_3g", ["volte"])])
 }
 
 test "beside a feature that's on already, only an active bundle's exclusion counts" {
   live = "sms data data_gb=2 volte voice_3g"
   expect keeping("voice_3g", buying("basic hd_voice"), live)
-    == :excludes_kept([KeptExclusion { bundle: "hd_voice", feature: "voice_3g" }])
+    == :kept_conflicts([:excluded("hd_voice", "voice_3g")])
   expect keeping("volte", buying("basic classic_voice", ended: each("", "hd_voice")), live)
     == :repair([])
 }
 
-test "a line with an obstacle gains no reason from an excluded feature" {
+test "a line with a kept feature in the way gains no reason from an excluded feature" {
   var account = buying("basic hd_voice")
   account.active.push(Purchase { name: "no_fax", bundle: Frozen.of(Bundle { excludes: ["fax"] }) })
   expect decide(example_catalog(), account, running("fax voice_3g"), Set.of(["fax", "voice_3g"]))
-    == :obstructed([Obstacle { missing: "volte", kept: ["voice_3g"] }])
+    == :kept_conflicts([:in_way("volte", ["voice_3g"])])
 }
 
 test "a kept feature meets no requirement" {
   expect keeping("data", buying("travel"), "data") == :contradictory([:unmet("travel", "data")])
 }
 
-test "a deadlock comes before an obstacle, or an excluded feature that's kept" {
+test "a deadlock comes before a kept feature that's in the way, or is excluded" {
   var account = buying("basic hd_voice")
   circle = Frozen.of(Bundle { grants: ["data"], requires: ["volte"] })
   account.active.push(Purchase { name: "circle", bundle: circle })

@@ -31,6 +31,13 @@ pub spec fn is_obstructed(
   }
 }
 
+// Whether a kept feature is on, though one of the line's active bundles excludes it.
+pub spec fn excludes_kept(account: Account, live: Settings, keep: Set<Text>) -> Bool {
+  any purchase in account.active {
+    any feature in purchase.bundle.excludes { keep.has(feature) and live.has(feature) }
+  }
+}
+
 // After the `earlier` steps, the feature's prerequisites are on, and nothing is in its way.
 pub spec fn may_switch_on(
   catalog: Catalog,

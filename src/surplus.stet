@@ -7,7 +7,6 @@ import ./catalog { Catalog }
 import ./chains { Links, fits, is_linked, leads }
 import ./network { Settings }
 import ./ordering { is_stray, is_surplus, must_make_way, relies_on, supports, was_prerequisite }
-import ./rules
 
 pub type Surplus {
   pub readonly removal_order: List<Text>,  // each before those that it relies on
@@ -58,7 +57,7 @@ fn needs_of(catalog: Catalog, account: Account, feature: Text) -> List<Text> {
 }
 
 // Those of the unbought features that have to go off before `new` comes on.
-fn in_way(catalog: Catalog, account: Account, unbought: [Text], new: Text) -> List<Text> {
+pub fn in_way(catalog: Catalog, account: Account, unbought: [Text], new: Text) -> List<Text> {
   proved require every feature in unbought { not account.is_bought(feature) }
 
   claim every other: Text {
@@ -72,49 +71,6 @@ fn in_way(catalog: Catalog, account: Account, unbought: [Text], new: Text) -> Li
         and excluded.has(new)
         and has_no_source(account, other))
   })
-}
-
-// These kept features would have to go off before the missing one could come on.
-pub data Obstacle { missing: Text, kept: List<Text> }
-
-pub Obstacle is Shown {
-  fn text(self) -> Text {
-    "{@missing} can't come on beside what's kept: {@kept.join(", ")}"
-  }
-}
-
-pub fn obstacles(
-  catalog: Catalog,
-  account: Account,
-  live: Settings,
-  wanted: Settings,
-  keep: Set<Text>,
-) -> List<Obstacle> {
-  proved require every feature: Text { wanted.has(feature) == account.is_bought(feature) }
-
-  claim result.is_empty() == not rules.is_obstructed(catalog, account, live, keep)
-
-  if keep.is_empty() { return [] }
-  kept = live.keys().filter(feature => keep.has(feature) and not wanted.has(feature)).sorted()
-  lacking = wanted.keys().filter(feature => not live.has(feature)).sorted()
-  prove every feature: Text {
-    kept.has(feature) == (keep.has(feature) and is_surplus(account, live, feature))
-      and lacking.has(feature) == (account.is_bought(feature) and not live.has(feature))
-  }
-
-  var found = List<Obstacle>()
-  for at, missing in lacking {
-    invariant found.is_empty() or rules.is_obstructed(catalog, account, live, keep)
-    invariant not found.is_empty() or every done in lacking[..at] {
-      every other in kept { not must_make_way(catalog, account, other, done) }
-    }
-
-    blockers = in_way(catalog, account, kept, missing)
-    prove blockers.is_empty() or must_make_way(catalog, account, blockers[0], missing)
-    if not blockers.is_empty() { found.push(Obstacle { missing, kept: blockers }) }
-  }
-
-  found
 }
 
 // Lists the feature as a dependent of each of its needs that has an entry.
