@@ -19,7 +19,7 @@ pub fn follow(links: Links, starts: [Text]) -> List<Text> {
 
   claim is_in_search_order(starts, result, (from, to) => is_linked(links, from, to))
 
-  graph.reachable(starts, feature => links.get(feature) else []).keys()
+  graph.reachable(starts, feature => links.get(feature) else []).into_list()
 }
 
 // A proof's text can be any length, but a link can only be asked about text that code could hold.

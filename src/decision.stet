@@ -3,11 +3,13 @@
 import ./account { Account, Contradiction }
 import ./catalog { Catalog }
 import ./kept_conflicts { KeptConflict }
+import ./missing { Deadlock, Missing }
 import ./network { Settings }
-import ./repair { Deadlock }
+import ./repair
 import ./rules
 import ./steps { Step, setting_after }
 
+// The three holds are in order: a line that fits more than one gets the first.
 pub type Decision =
   | repair(List<Step>)  // empty if the line is right already
   | contradictory(List<Contradiction>)
@@ -87,17 +89,11 @@ pub fn decide(catalog: Catalog, account: Account, live: Settings, keep: Set<Text
   if not contradictions.is_empty() { return :contradictory(contradictions) }
 
   wanted = account.entitlement(catalog.features)
+  missing = Missing(account, live, wanted)
+  if missing.deadlock() is some(deadlock) { return :deadlocked(deadlock) }
+
   conflicts = kept_conflicts.find(catalog, account, live, wanted, keep)
-  {
-    if conflicts.is_empty() {
-      return :repair(repair.plan(catalog, account, live, wanted, keep))
-    }
+  if not conflicts.is_empty() { return :kept_conflicts(conflicts) }
 
-    // A deadlock comes first, since it holds the line whatever is kept.
-    _ = repair.plan(catalog, account, live, wanted, keep: Set())
-  } catch deadlock {
-    return :deadlocked(deadlock)
-  }
-
-  :kept_conflicts(conflicts)
+  :repair(repair.plan(catalog, account, live, wanted, missing, keep))
 }

@@ -1,6 +1,6 @@
 // Accounts and settings for tests, written as words, with the bundles of the example catalog.
 import ./account { Account, Purchase }
-import ./catalog { Catalog }
+import ./catalog { Bundle, Catalog }
 import ./network { Setting, Settings }
 
 pub const catalog_file: Str = embed "../example/catalog.json"
@@ -25,6 +25,11 @@ fn purchases(names: Str) -> List<Purchase> {
 
 pub fn buying(active: Str, ended: Str = "") -> Account {
   Account { family: "lee", active: purchases(active), ended: purchases(ended) }
+}
+
+// A purchase of a bundle that grants one feature, and is named after it.
+pub fn add_on(feature: Text, requires: Text) -> Purchase {
+  Purchase { name: feature, bundle: Frozen.of(Bundle { grants: [feature], requires: [requires] }) }
 }
 
 // Reads words such as "sms data_gb=2 family_gb=20@lee".

@@ -85,14 +85,15 @@ pub fn prerequisites(account: Account, features: [Text]) -> Map<Text, List<Text>
     }
 
     starts: List<Text> = [feature]
-    reached = chains.follow(links, starts)
+    var reached = chains.follow(links, starts)
     prove every node in reached { links.has(node) }
     proof chains.search_is_exact(
       starts,
       reached,
       (second, first) => is_prerequisite(account, first, second),
     )
-    found[feature] = reached.filter(other => other != feature)
+    reached.retain(other => other != feature)
+    found[feature] = reached
   }
 
   found

@@ -3,6 +3,7 @@ part proofs/repair
 
 import ./account { Account }
 import ./catalog { Catalog }
+import ./missing { Missing }
 import ./network { Setting, Settings }
 import ./ordering { is_prerequisite, must_make_way, relies_on, waits_for }
 import ./rules {
@@ -12,15 +13,6 @@ import ./rules {
 }
 import ./steps { Change, Step, setting_after }
 import ./surplus { Surplus }
-
-// None of these missing features can come on first.
-pub data Deadlock { features: List<Text> }
-
-pub Deadlock is Shown {
-  fn text(self) -> Text {
-    "circular prerequisites keep these off: {@features.join(", ")}"
-  }
-}
 
 data Job {
   catalog: read Catalog,
@@ -231,20 +223,17 @@ fn Draft.least_disturbing(self, job: Job, ready: [Text]) -> Text? {
   ready[try counts.find_min_by(count => count)]
 }
 
-fn Draft.switch_on_missing(edit self, job: Job) {
+fn Draft.switch_on_missing(edit self, job: Job, take missing: Missing) {
   proved require job.is_sound() and job.account.is_consistent() and @is_sound(job)
   proved require every feature: Text { @now.has(feature) == job.live.has(feature) }
-  proved require @steps.is_empty()
+  proved require @steps.is_empty() and missing.is_sound(job.account, job.live)
+  proved require every group: List<Text> { not is_deadlock(job.account, job.live, group) }
 
   claim @is_sound(job) and only_starts_features(job, @steps)
-  claim if succeeds {
-    every feature, _ in job.wanted { @now.has(feature) }
-  }
+  claim every feature, _ in job.wanted { @now.has(feature) }
 
-  claim if fails Deadlock(deadlock) { is_deadlock(job.account, job.live, deadlock.features) }
-
-  var waiting = job.wanted.keys().filter(feature => not @now.has(feature)).sorted()
-  prerequisites = ordering.prerequisites(job.account, waiting)
+  var waiting = take missing.features
+  prerequisites = missing.prerequisites
   prove every feature: Text, other: Text {
     if waits_for(job.account, feature, other) { job.wanted.has(other) }
   } by {
@@ -282,7 +271,7 @@ fn Draft.switch_on_missing(edit self, job: Job) {
       }
     }
 
-    next = @least_disturbing(job, ready) else fail Deadlock { features: waiting }
+    next = @least_disturbing(job, ready) else panic("only a deadlock leaves nothing ready")
     prove if @is_blocked(job, next) {
       can_start_nothing(job.catalog, job.account, job.live, @steps)
     } by {
@@ -312,7 +301,8 @@ spec fn Staying.is_sound(self, live: Settings, wanted: Settings) -> Bool {
 fn staying_features(live: Settings, wanted: Settings) -> Staying {
   claim result.is_sound(live, wanted)
 
-  staying = wanted.keys().filter(feature => live.has(feature))
+  var staying = wanted.keys()
+  staying.retain(feature => live.has(feature))
   Staying {
     uncut: staying.filter(feature => not is_cut(live[feature], wanted[feature])),
     cut: staying.filter(feature => is_cut(live[feature], wanted[feature])),
@@ -327,37 +317,31 @@ pub fn plan(
   account: Account,
   live: Settings,
   wanted: Settings,
+  take missing: Missing,
   keep: Set<Text>,
 ) -> List<Step> {
   proved require account.is_consistent() and not is_obstructed(catalog, account, live, keep)
   proved require every feature: Text { wanted.has(feature) == account.is_bought(feature) }
+  proved require missing.is_sound(account, live)
+  proved require every group: List<Text> { not is_deadlock(account, live, group) }
 
-  claim if succeeds {
-    every feature: Text {
-      is_spared = keep.has(feature) and not wanted.has(feature)
-      setting_after(live, result, feature)
-        == if is_spared { live.get(feature) } else { wanted.get(feature) }
-    }
+  claim every feature: Text {
+    is_spared = keep.has(feature) and not wanted.has(feature)
+    setting_after(live, result, feature)
+      == if is_spared { live.get(feature) } else { wanted.get(feature) }
   }
 
-  claim if succeeds { only_corrects(live, wanted, result) }
-  claim if succeeds { is_in_safe_order(catalog, account, live, result) }
-  claim if succeeds {
-    removes_dependents_first(catalog, account, live, keep, result)
-  }
-
-  claim if succeeds { keeps_service_up(catalog, account, live, result) }
-  claim if succeeds { adjusts_in_order(result) }
-  claim if fails Deadlock(deadlock) { is_deadlock(account, live, deadlock.features) }
-  claim every group: List<Text> {
-    if is_deadlock(account, live, group) { fails }
-  }
+  claim only_corrects(live, wanted, result)
+  claim is_in_safe_order(catalog, account, live, result)
+  claim removes_dependents_first(catalog, account, live, keep, result)
+  claim keeps_service_up(catalog, account, live, result)
+  claim adjusts_in_order(result)
 
   surplus = Surplus.new(catalog, account, live, wanted)
   job = Job { catalog, account, live, wanted, keep, surplus }
 
   var draft = Draft { now: live }
-  draft.switch_on_missing(job)
+  draft.switch_on_missing(job, missing)
   spec started = draft.steps
   staying = staying_features(live, wanted)
   draft.adjust(job, staying.uncut)
@@ -367,12 +351,5 @@ pub fn plan(
   draft.switch_off(job, job.surplus.removal_order)
   proof phases_keep_service_up(job, started, adjusted, draft.steps, staying.uncut + staying.cut)
   proof phases_adjust_in_order(job, started, raised, adjusted, draft.steps, staying)
-  prove every group: List<Text> { not is_deadlock(account, live, group) } by {
-    if is_deadlock(account, live, group) {
-      deadlock_stays_off(catalog, account, live, wanted, draft.steps, group)
-      prove setting_after(live, draft.steps, group[0]) is none
-    }
-  }
-
   draft.steps
 }

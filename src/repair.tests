@@ -1,12 +1,14 @@
 import ./account { Purchase }
-import ./catalog { Bundle }
-import ./fixtures { buying, example_catalog, running }
+import ./fixtures { add_on, buying, example_catalog, running }
+import ./missing { Deadlock }
 
-// The steps, with + for on, - for off and ~ for an adjustment.
-fn planned(account: Account, live: Str, keep: [Text] = []) -> Text {
+// The steps, with + for on, - for off and ~ for an adjustment. It fails if there's a deadlock.
+fn planned(account: Account, words: Str, keep: [Text] = []) -> Text {
   catalog = example_catalog()
-  steps = plan(catalog, account, running(live), account.entitlement(catalog.features), Set.of(keep))
-  steps
+  (live, wanted) = (running(words), account.entitlement(catalog.features))
+  missing = Missing(account, live, wanted)
+  if missing.deadlock() is some(deadlock) { fail deadlock }
+  plan(catalog, account, live, wanted, missing, Set.of(keep))
     .map(step => match step.change {
       :switch_on(_) => "+{step.feature}"
       :adjust(_, _) => "~{step.feature}"
@@ -45,10 +47,6 @@ test "a stray feature, and a leftover that relies on it, stay up while anything 
 test "one allowance is raised before another is cut" {
   expect planned(buying("basic family_20"), "sms data data_gb=10 family_gb=1@lee")
     == "~family_gb ~data_gb"
-}
-
-fn add_on(feature: Text, requires: Text) -> Purchase {
-  Purchase { name: feature, bundle: Frozen.of(Bundle { grants: [feature], requires: [requires] }) }
 }
 
 test "features that require each other can't be started, but can be completed or removed" {

@@ -1,27 +1,6 @@
 // Lemmas about lists of steps.
 part of repair
 
-// No safe order can start on features that all wait for each other.
-proof fn deadlock_stays_off(
-  catalog: Catalog,
-  account: Account,
-  live: Settings,
-  wanted: Settings,
-  steps: [Step],
-  group: [Text],
-) {
-  require is_deadlock(account, live, group)
-  require only_corrects(live, wanted, steps), is_in_safe_order(catalog, account, live, steps)
-  decreases steps.size
-
-  claim every feature in group { setting_after(live, steps, feature) is none }
-
-  if steps.last() is some(last) {
-    earlier = steps[..steps.size - 1]
-    deadlock_stays_off(catalog, account, live, wanted, earlier, group)
-  }
-}
-
 // Later steps don't change what the earlier ones did.
 proof fn clearing_lasts(job: Job, earlier: [Step], steps: [Step], at: Int) {
   require earlier.is_prefix_of(steps)
