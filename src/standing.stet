@@ -2,7 +2,7 @@
 import time { Date }
 import ./catalog { Catalog }
 import ./network { Settings }
-import ./subscription { Subscription }
+import ./subscription { Subscription, is_only_suspended, is_still_on }
 import ./term { ChangeDay }
 
 pub data Start { bundle: Text, day: Date }
@@ -69,9 +69,7 @@ fn grants(catalog: Catalog, name: Text, feature: Text) -> Bool {
 }
 
 fn Standing.is_only_suspended(self, catalog: Catalog, feature: Text) -> Bool {
-  claim result
-    == ((any row in @rows { row.state is :suspended and row.grants(catalog, feature) })
-      and not (any row in @rows { row.state is :active and row.grants(catalog, feature) }))
+  claim result == is_only_suspended(catalog, @rows, feature)
 
   prove every row in @rows {
     if row.state is :suspended { @suspended.has(row.bundle) }
@@ -88,10 +86,7 @@ fn Standing.is_only_suspended(self, catalog: Catalog, feature: Text) -> Bool {
 // The features that are on, and that only suspended rows grant.
 pub fn Standing.still_on(self, catalog: Catalog, live: Settings) -> List<Text> {
   claim every feature: Text {
-    result.has(feature)
-      == (live.has(feature)
-        and (any row in @rows { row.state is :suspended and row.grants(catalog, feature) })
-        and not (any row in @rows { row.state is :active and row.grants(catalog, feature) }))
+    result.has(feature) == is_still_on(catalog, @rows, live, feature)
   }
 
   live.keys().filter(feature => @is_only_suspended(catalog, feature)).sorted()

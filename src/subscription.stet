@@ -6,7 +6,7 @@ part proofs/subscription
 import ./account { Account, Purchase }
 import ./catalog { Catalog }
 import ./names { LineName, Name }
-import ./network { Setting }
+import ./network { Setting, Settings }
 import ./term { ChangeDay, State }
 
 pub data Subscription {
@@ -203,4 +203,20 @@ pub spec fn rows_of(catalog: Catalog, rows: [Subscription], line: Text) -> [Subs
 pub spec fn Subscription.grants(self, catalog: Catalog, feature: Text) -> Bool {
   catalog.bundles.get(@bundle) is some(bundle)
     and (bundle.grants.has(feature) or bundle.allowances.has(feature))
+}
+
+// Whether a suspended row grants the feature, and no active one does.
+pub spec fn is_only_suspended(catalog: Catalog, rows: [Subscription], feature: Text) -> Bool {
+  (any row in rows { row.state is :suspended and row.grants(catalog, feature) })
+    and not (any row in rows { row.state is :active and row.grants(catalog, feature) })
+}
+
+// Whether the report lists the feature as "still on", for a suspended line with these rows.
+pub spec fn is_still_on(
+  catalog: Catalog,
+  rows: [Subscription],
+  live: Settings,
+  feature: Text,
+) -> Bool {
+  live.has(feature) and is_only_suspended(catalog, rows, feature)
 }
