@@ -6,7 +6,8 @@ import ./network { Setting, Settings }
 // A bundle that applies to a line, and how many times it's billed.
 pub data Purchase { name: Text, bundle: Frozen<Bundle>, count: Size = 1 }
 
-// Both lists include the bundles that the line's family shares.
+// Both lists include the bundles that the line's family shares. A suspended bundle is still bought,
+// so it's in `active`.
 pub data Account { family: Text? = none, active: List<Purchase>, ended: List<Purchase> = [] }
 
 pub type Contradiction =

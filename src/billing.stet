@@ -6,32 +6,16 @@ import ./account { Account, Purchase }
 import ./billing_row { BillingRow, InvalidDates, check_headings, date_columns }
 import ./catalog { Catalog }
 import ./csv_rows { RowCount }
+import ./doubt { Doubt, first_doubt }
+import ./family { Family }
 import ./names { LineName }
 import ./standing { Standing }
 import ./subscription {
   Subscription, applies, has_active_purchases, has_ended_purchases, has_doubtful_member, has_joined,
-  has_lapsed, is_doubtful, is_in_doubt, is_member, is_shared_bundle, is_shared_with, rows_of,
+  has_lapsed, is_doubtful, is_in_doubt, is_member, is_shared_bundle, is_shared_with_family,
+  is_shared_with_line, rows_of,
 }
 import ./term { SettleDays }
-
-// A reason why billing doesn't settle what a line has bought.
-pub type Doubt =
-  | not_billed
-  | several_families(List<Text>)
-  | unknown_bundle(buyer: Text, bundle: Text)
-  | shared_without_family(buyer: Text, bundle: Text)
-
-pub Doubt is Shown {
-  fn text(self) -> Text {
-    match self {
-      :not_billed => "billing has no record of this line"
-      :several_families(names) => "it's billed in several families: {names.join(", ")}"
-      :unknown_bundle(buyer, bundle) => "{buyer} pays for {bundle}, which isn't in the catalog"
-      :shared_without_family(buyer, bundle) =>
-        "{buyer} pays for the shared bundle {bundle}, but that row names no family"
-    }
-  }
-}
 
 type ByLine = Map<LineName, List<Subscription>>
 
@@ -42,61 +26,35 @@ spec fn is_grouped(rows: [Subscription], by_line: ByLine) -> Bool {
     })
 }
 
-// The shared bundles that a family's members have bought, and how many of each are active.
-type Family { active: Map<Text, Size> = Map(), ended: Set<Text> = Set() }
+// A family that shares nothing, and has no doubt about it, has no entry.
+type Families = Map<Text, Family>
 
-spec fn is_share(catalog: Catalog, row: Subscription, family: Text) -> Bool {
-  row.family == family and is_shared_bundle(catalog, row.bundle)
-}
-
-spec fn shares(catalog: Catalog, row: Subscription, family: Text, bundle: Text) -> Bool {
-  is_share(catalog, row, family) and row.bundle == bundle and row.state.is_current()
-}
-
-spec fn shared_once(catalog: Catalog, row: Subscription, family: Text, bundle: Text) -> Bool {
-  is_share(catalog, row, family) and row.bundle == bundle and row.state is :ended
-}
-
-spec fn is_gathered(catalog: Catalog, rows: [Subscription], families: Map<Text, Family>) -> Bool {
-  (every row in rows {
-    if row.family is some(name) { families.has(name) }
-  })
-    and (every name, family in families {
-      every bundle: Text {
-        (family.active.get(bundle) else 0) == rows.count(row => shares(catalog, row, name, bundle))
-          and family.active.get(bundle) != 0
-          and family.ended.has(bundle)
-            == any row in rows { shared_once(catalog, row, name, bundle) }
-      }
-    })
-}
-
-spec fn has_every_share(
-  catalog: Catalog,
-  rows: [Subscription],
-  standings: Map<Text, Standing>,
-) -> Bool {
+spec fn has_shared_rows(catalog: Catalog, rows: [Subscription], families: Families) -> Bool {
   every name: Text {
-    match standings.get(name) {
-      some(standing) => identical(standing.rows, rows.filter(row => is_share(catalog, row, name)))
-      none => every row in rows { not is_share(catalog, row, name) }
+    match families.get(name) {
+      some(family) => identical(
+        family.standing.rows,
+        rows.filter(row => is_shared_with_family(catalog, row, name)),
+      )
+      none => every row in rows { not is_shared_with_family(catalog, row, name) }
     }
   }
+}
+
+spec fn is_doubted(families: Families, name: Text) -> Bool {
+  families.get(name) is some(family) and family.doubt is not none
 }
 
 pub type Billing {
   pub readonly rows: ProofOnly<List<Subscription>>,
   pub readonly catalog: Catalog,
   by_line: ByLine,
-  families: Map<Text, Family>,
-  family_doubts: Map<Text, Doubt>,
-  family_standings: Map<Text, Standing>,
+  families: Families,
 }
   claim is_grouped(@rows, @by_line)
-  claim is_gathered(@catalog, @rows, @families)
-  claim has_every_share(@catalog, @rows, @family_standings)
-  claim every family: Text {
-    @family_doubts.has(family) == has_doubtful_member(@catalog, @rows, family)
+  claim has_shared_rows(@catalog, @rows, @families)
+  claim every name: Text {
+    is_doubted(@families, name) == has_doubtful_member(@catalog, @rows, name)
   }
 
 // A line leaves a family when its last subscription there ends.
@@ -120,110 +78,57 @@ fn current_families(subscriptions: [Subscription]) -> List<Text> {
   names.keys().sorted()
 }
 
-fn is_shared(row: Subscription, catalog: Catalog) -> Bool {
-  catalog.bundles.get(row.bundle) is some(bundle) and bundle.is_shared
+spec fn casts_doubt(catalog: Catalog, own: [Subscription], family: Text) -> Bool {
+  (any row in own { is_doubtful(catalog, row) })
+    and (any row in own { row.state.is_current() and row.family == family })
 }
 
-fn doubt_about(row: Subscription, catalog: Catalog) -> Doubt? {
-  claim (result is not none) == is_doubtful(catalog, row)
-
-  if not row.state.is_current() { return none }
-  bundle = catalog.bundles.get(row.bundle) else return :unknown_bundle(row.line, row.bundle)
-  if bundle.is_shared and row.family is none {
-    :shared_without_family(row.line, row.bundle)
-  } else {
-    none
+fn gather_families(rows: [Subscription], by_line: ByLine, catalog: Catalog) -> Families {
+  claim has_shared_rows(catalog, rows, result)
+  claim every name: Text {
+    is_doubted(result, name) == any _, own in by_line { casts_doubt(catalog, own, name) }
   }
-}
 
-fn first_doubt(subscriptions: [Subscription], catalog: Catalog) -> Doubt? {
-  claim (result is not none) == any row in subscriptions { is_doubtful(catalog, row) }
-
-  subscriptions.filter_map(row => doubt_about(row, catalog)).first()
-}
-
-fn gather_families(rows: [Subscription], catalog: Catalog) -> Map<Text, Family> {
-  claim is_gathered(catalog, rows, result)
-
-  var families = Map<Text, Family>()
+  var families = Families()
   for at, row in rows {
-    invariant is_gathered(catalog, rows[..at], families)
+    invariant has_shared_rows(catalog, rows[..at], families)
+    invariant every name: Text { not is_doubted(families, name) }
 
-    name = row.family else continue
-    edit family = families.get_or_insert(name, Family {})
-    if not is_shared(row, catalog) { continue }
-    match row.state {
-      :active | :suspended => family.active.get_or_insert(row.bundle, 0) += 1
-      :ended => family.ended.add(row.bundle)
-      :upcoming(_) => {}
+    if row.family is some(name) and catalog.is_shared(row.bundle) {
+      families.get_or_insert_by(name, () => Family()).add_shared(row)
+    }
+  }
+
+  // Doubts go by line, since a member's doubtful row may not name the family.
+  for _, subscriptions in by_line {
+    invariant has_shared_rows(catalog, rows, families)
+    invariant every name: Text {
+      is_doubted(families, name)
+        == any line, own in by_line { not _rest.has(line) and casts_doubt(catalog, own, name) }
+    }
+
+    doubt = first_doubt(subscriptions, catalog) else continue
+    spec before = families
+    names = current_families(subscriptions)
+    for at, name in names {
+      invariant has_shared_rows(catalog, rows, families)
+      invariant every other: Text {
+        is_doubted(families, other) == (is_doubted(before, other) or names[..at].has(other))
+      }
+
+      families.get_or_insert_by(name, () => Family()).doubt = doubt
     }
   }
 
   families
 }
 
-spec fn casts_doubt(catalog: Catalog, own: [Subscription], family: Text) -> Bool {
-  (any row in own { is_doubtful(catalog, row) })
-    and (any row in own { row.state.is_current() and row.family == family })
-}
-
-// A doubtful purchase may have been meant for the buyer's whole family.
-fn gather_doubts(by_line: ByLine, catalog: Catalog) -> Map<Text, Doubt> {
-  claim every family: Text {
-    result.has(family) == any _, own in by_line { casts_doubt(catalog, own, family) }
-  }
-
-  var doubts = Map<Text, Doubt>()
-  for _, subscriptions in by_line {
-    invariant every family: Text {
-      doubts.has(family)
-        == any line, own in by_line { not _rest.has(line) and casts_doubt(catalog, own, family) }
-    }
-
-    doubt = first_doubt(subscriptions, catalog) else continue
-    spec before = doubts
-    names = current_families(subscriptions)
-    for at, name in names {
-      invariant every family: Text {
-        doubts.has(family) == (before.has(family) or names[..at].has(family))
-      }
-
-      doubts[name] = doubt
-    }
-  }
-
-  doubts
-}
-
-// A large family's shared rows are gone through once here, and not again for each of its lines.
-fn gather_standings(rows: [Subscription], catalog: Catalog) -> Map<Text, Standing> {
-  claim has_every_share(catalog, rows, result)
-
-  var standings = Map<Text, Standing>()
-  for at, row in rows {
-    invariant has_every_share(catalog, rows[..at], standings)
-
-    if row.family is some(name) and is_shared(row, catalog) {
-      standings.get_or_insert(name, Standing()).add(row)
-    }
-  }
-
-  standings
-}
-
 pub fn Billing.new(rows: [Subscription], catalog: Catalog) -> Billing {
   claim identical(result.rows, rows) and identical(result.catalog, catalog)
 
   by_line = rows.group_by(row => row.line)
-  family_doubts = gather_doubts(by_line, catalog)
-  Billing {
-    rows: proof_only(rows),
-    catalog,
-    by_line,
-    families: gather_families(rows, catalog),
-    family_doubts,
-    family_standings: gather_standings(rows, catalog),
-  }
+  families = gather_families(rows, by_line, catalog)
+  Billing { rows: proof_only(rows), catalog, by_line, families }
 }
 
 pub fn parse(
@@ -272,12 +177,12 @@ fn Billing.settled_family(self, line: LineName) -> Text? {
   if families.size > 1 { fail Doubt.several_families(families) }
   if first_doubt(subscriptions, @catalog) is some(doubt) { fail doubt }
   family = try families.first()
-  if @family_doubts.get(family) is some(doubt) { fail doubt }
+  if @families.get(family)?.doubt is some(doubt) { fail doubt }
   family
 }
 
 // How many times each bundle is billed for the line, or for its family to share.
-fn Billing.active_counts(self, line: LineName, family: Text?) -> Map<Text, Size> {
+fn Billing.current_counts(self, line: LineName, family: Text?) -> Map<Text, Size> {
   proved require not is_in_doubt(@catalog, @rows, line)
   proved require every name: Text { (family == name) == is_member(@rows, line, name) }
 
@@ -288,8 +193,22 @@ fn Billing.active_counts(self, line: LineName, family: Text?) -> Map<Text, Size>
 
   claim every _, count in result { count > 0 }
 
-  var counts = if family is some(name) { copy @families[name].active } else { Map<Text, Size>() }
+  var counts = if family is some(name) and @families.get(name) is some(shared) {
+    copy shared.current
+  } else {
+    Map<Text, Size>()
+  }
+
   spec from_family = counts
+  prove every bundle: Text {
+    if family is some(name) {
+      (from_family.get(bundle) else 0)
+        == @rows.count(row => is_shared_purchase(@catalog, row, name, bundle))
+    }
+  } by {
+    if family is some(name) { shared_purchases_filter(@catalog, @rows, name, bundle) }
+  }
+
   own = @by_line[line]
   for at, row in own {
     invariant every _, count in counts { count > 0 }
@@ -300,7 +219,7 @@ fn Billing.active_counts(self, line: LineName, family: Text?) -> Map<Text, Size>
     }
 
     // A shared one was counted with the family's.
-    if row.state.is_current() and not is_shared(row, @catalog) {
+    if row.state.is_current() and not @catalog.is_shared(row.bundle) {
       counts.get_or_insert(row.bundle, 0) += 1
     }
   }
@@ -315,28 +234,18 @@ fn Billing.active_counts(self, line: LineName, family: Text?) -> Map<Text, Size>
   counts
 }
 
-// A family's shared bundles that have ended for a line. If it has left, the active ones have too.
-fn Billing.ended_shares(self, name: Text, has_left: Bool) -> List<Text> {
+// The bundles that have ended for a line, among those that this family shares.
+fn Billing.ended_in_family(self, name: Text, has_left: Bool) -> List<Text> {
   claim every bundle: Text {
     result.has(bundle) == any row in @rows {
-      shared_once(@catalog, row, name, bundle) or (has_left and shares(@catalog, row, name, bundle))
+      row.bundle == bundle
+        and is_shared_with_family(@catalog, row, name)
+        and (row.state is :ended or (has_left and row.state.is_current()))
     }
   }
 
-  family = @families[name]
-  prove every bundle: Text {
-    family.active.has(bundle) == (@rows.count(row => shares(@catalog, row, name, bundle)) > 0)
-  }
-
-  prove every bundle: Text {
-    family.active.has(bundle) == any row in @rows { shares(@catalog, row, name, bundle) }
-  }
-
-  prove every bundle: Text {
-    family.ended.has(bundle) == any row in @rows { shared_once(@catalog, row, name, bundle) }
-  }
-
-  if has_left { family.ended.keys() + family.active.keys() } else { family.ended.keys() }
+  family = @families.get(name) else return []
+  family.ended_for(has_left)
 }
 
 // The bundles that once applied to the line.
@@ -384,7 +293,7 @@ fn Billing.ended_bundles(self, line: LineName, current: Text?) -> Set<Text> {
       }
     }
 
-    ended.extend(@ended_shares(name, has_left: current != name))
+    ended.extend(@ended_in_family(name, has_left: current != name))
   }
 
   ended
@@ -396,7 +305,7 @@ fn Billing.active_purchases(self, line: LineName, family: Text?) -> List<Purchas
 
   claim has_active_purchases(@catalog, @rows, line, result)
 
-  counts = @active_counts(line, family)
+  counts = @current_counts(line, family)
   prove every row in @rows {
     if applies(@catalog, @rows, row, line) { counts.has(row.bundle) }
   } by {
@@ -456,17 +365,17 @@ pub fn Billing.standing(self, line: LineName, family: Text?) -> Standing {
 
   claim identical(result.rows, rows_of(@catalog, @rows, line))
 
-  var standing = if family is some(name) and @family_standings.get(name) is some(shared) {
-    copy shared
+  var standing = if family is some(name) and @families.get(name) is some(shared) {
+    copy shared.standing
   } else {
     Standing()
   }
 
-  spec shares = standing.rows
-  prove identical(shares, @rows.filter(row => is_shared_with(@catalog, @rows, row, line)))
+  spec shared_rows = standing.rows
+  prove identical(shared_rows, @rows.filter(row => is_shared_with_line(@catalog, @rows, row, line)))
   own = @by_line[line]
   for at, row in own {
-    invariant identical(standing.rows, shares + own[..at])
+    invariant identical(standing.rows, shared_rows + own[..at])
 
     standing.add(row)
   }

@@ -66,6 +66,11 @@ pub Unreadable is Shown {
   }
 }
 
+// A bundle that isn't in the catalog isn't shared.
+pub fn Catalog.is_shared(self, name: Str) -> Bool {
+  @bundles.get(name) is some(bundle) and bundle.is_shared
+}
+
 // Whether the bundle grants this feature, as a switch or with an amount.
 pub fn Bundle.gives(self, feature: Str) -> Bool { @grants.has(feature) or @allowances.has(feature) }
 

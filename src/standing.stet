@@ -10,7 +10,7 @@ pub data Start { bundle: Text, day: Date }
 // A summary of some rows. Adding one of them a second time changes nothing.
 pub type Standing {
   pub readonly rows: ProofOnly<List<Subscription>> = proof_only([]),
-  active: Set<Text> = Set(),  // bundles, by name
+  active: Set<Text> = Set(),  // bundles, by name, and not those whose only rows are suspended
   suspended: Set<Text> = Set(),
   upcoming: Map<Text, Date> = Map(),       // with the soonest day that each starts on
   pub readonly change: ChangeDay? = none,  // the latest that's too near for a repair

@@ -182,7 +182,13 @@ pub spec fn is_as_billed(
   is_paid_for(catalog, rows, line, feature) and has_right_amount and has_right_pool
 }
 
-pub spec fn is_shared_with(
+// Whether the row is for a shared bundle and names this family, whatever its state.
+pub spec fn is_shared_with_family(catalog: Catalog, row: Subscription, family: Text) -> Bool {
+  row.family == family and is_shared_bundle(catalog, row.bundle)
+}
+
+// The same, for any family that the line is in now.
+pub spec fn is_shared_with_line(
   catalog: Catalog,
   rows: [Subscription],
   row: Subscription,
@@ -196,7 +202,7 @@ pub spec fn is_shared_with(
 // A line's rows are those of the shared bundles that name its family, and its own, in any state.
 // One that's both is listed twice, so these aren't for counting.
 pub spec fn rows_of(catalog: Catalog, rows: [Subscription], line: Text) -> [Subscription] {
-  rows.filter(row => is_shared_with(catalog, rows, row, line))
+  rows.filter(row => is_shared_with_line(catalog, rows, row, line))
     + rows.filter(row => row.line == line)
 }
 

@@ -1,8 +1,29 @@
 // Lemmas that take Billing's tables back to the rows.
 part of billing
 
+spec fn is_shared_purchase(
+  catalog: Catalog,
+  row: Subscription,
+  family: Text,
+  bundle: Text,
+) -> Bool {
+  row.bundle == bundle and row.state.is_current() and is_shared_with_family(catalog, row, family)
+}
+
 spec fn is_unshared_purchase(catalog: Catalog, row: Subscription, bundle: Text) -> Bool {
   row.bundle == bundle and row.state.is_current() and not is_shared_bundle(catalog, bundle)
+}
+
+proof fn shared_purchases_filter(
+  catalog: Catalog,
+  rows: [Subscription],
+  family: Text,
+  bundle: Text,
+) {
+  claim rows.count(row => is_shared_purchase(catalog, row, family, bundle))
+    == rows
+      .filter(row => is_shared_with_family(catalog, row, family))
+      .count(row => row.bundle == bundle and row.state.is_current())
 }
 
 // A row that applies to a line is either shared by its family or its own, and never both.
@@ -18,7 +39,7 @@ proof fn counted_once(
 
   claim rows.count(row => row.bundle == bundle and applies(catalog, rows, row, line))
     == (if family is some(name) {
-      rows.count(row => shares(catalog, row, name, bundle))
+      rows.count(row => is_shared_purchase(catalog, row, name, bundle))
     } else {
       0
     })
@@ -41,7 +62,7 @@ proof fn counted_once(
       count_same(
         rows,
         row => row.bundle == bundle and applies(catalog, rows, row, line),
-        row => shares(catalog, row, name, bundle),
+        row => is_shared_purchase(catalog, row, name, bundle),
       )
     } else {
       prove every row in rows {
