@@ -3,7 +3,7 @@ part proofs/billing
 
 import time { Date }
 import ./account { Account, Purchase }
-import ./billing_row { BillingRow, InvalidDates, check_headings, date_columns }
+import ./billing_row { BillingRow, InvalidDates, refuse_misspelled_dates, date_columns }
 import ./catalog { Catalog }
 import ./csv_rows { RowCount }
 import ./doubt { Doubt, first_doubt }
@@ -145,7 +145,7 @@ pub fn parse(
     text,
     date_columns,
     expected_rows,
-    check_headings,
+    refuse_misspelled_dates,
     (row, file_line) => {
       rows.push(row.judged(as_of, settle) catch mistake {
         fail InvalidDates { file_line, mistake }

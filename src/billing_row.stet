@@ -37,7 +37,7 @@ fn column_meant_by(heading: Str) -> Str? {
 }
 
 // A date column may be left out, so a misspelled one would pass for dates that set no limit.
-pub fn check_headings(headings: [Text]) {
+pub fn refuse_misspelled_dates(headings: [Text]) {
   for expected in date_columns {
     if has_column(headings, expected) { continue }
     written = headings.first_where(heading => column_meant_by(heading) == expected) else continue

@@ -42,15 +42,29 @@ fn decode_row<Row: csv.Csv + Owned>(reader: csv.LineReader, optional_columns: [S
 
 const cell_padding = ascii_set(" \t")
 
-// Whether a row's field of this name is read from one of these headings.
+// Whether a row's field of this name is read from one of these headings. This has to match the CSV
+// library, which trims only spaces and tabs.
 pub fn has_column(headings: [Text], name: Str) -> Bool {
   headings.any(heading => heading.trim_chars(cell_padding) == name)
 }
 
-// Other columns may share a name, but each of the row's own can only be there once.
-fn check_header(names: [Text], own: [Text], optional_columns: [Str], file_line: Size) {
+// How many headings a person would take for this column. This is wider than `has_column`, as it
+// trims line breaks and form feeds too. Beside `ends`, an `ends` with a line break after it is
+// never read, and yet either of the two could be the one that's meant.
+fn count_lookalikes(headings: [Text], name: Str) -> Int {
+  headings.count(heading => heading.trim() == name)
+}
+
+// Other columns may share a name, but each of the row's own can only be there once. If its only
+// heading is a lookalike, it passes here, and any row is refused when it's read.
+fn require_each_column_once(
+  headings: [Text],
+  own: [Text],
+  optional_columns: [Str],
+  file_line: Size,
+) {
   for name in own {
-    count = names.count(heading => heading.trim() == name)
+    count = count_lookalikes(headings, name)
     if count == 0 and not optional_columns.has(name) { fail MissingColumn { name } }
     if count > 1 {
       fail csv.ParseError { line: file_line, kind: :duplicate_column }
@@ -58,14 +72,15 @@ fn check_header(names: [Text], own: [Text], optional_columns: [Str], file_line: 
   }
 }
 
-// Passes the headings, as they're written, to `check_headings`, and then each row to `handle`, with
-// its line number in the file. The count is only checked at the end, so nothing may be done about
-// the rows until this has returned.
+// Passes the headings, as they're written, to `vet_headings`, which fails if the caller has reasons
+// of its own to refuse them. Then it passes each row to `handle`, with its line number in the file.
+// The count is only checked at the end, so nothing may be done about the rows until this has
+// returned.
 pub fn each_row<Row: csv.Csv + Owned, E>(
   text: Str,
   optional_columns: [Str],
   expected_rows: RowCount?,
-  check_headings: fn([Text]) fails E,
+  vet_headings: fn([Text]) fails E,
   handle: fn(Row, Int) fails E,
 ) {
   claim if succeeds and expected_rows is some(expected) { decode_row.calls.size == expected }
@@ -76,6 +91,7 @@ pub fn each_row<Row: csv.Csv + Owned, E>(
     max_row_bytes: Size.max_items(),
   })
 
+  own = csv.column_names<Row>()
   var has_header = false, found = 0
   for line in text.lines() {
     invariant found == decode_row.calls.size
@@ -87,8 +103,8 @@ pub fn each_row<Row: csv.Csv + Owned, E>(
       }
       :invalid(kind) => fail csv.ParseError { line: reader.error_line(), kind }
       :need_input => if not has_header and not reader.names.is_empty() {
-        check_headings(reader.names)
-        check_header(reader.names, csv.column_names<Row>(), optional_columns, reader.line)
+        vet_headings(reader.names)
+        require_each_column_once(reader.names, own, optional_columns, reader.line)
         has_header = true
       }
     }
@@ -97,8 +113,8 @@ pub fn each_row<Row: csv.Csv + Owned, E>(
   if reader.end() is :invalid(kind) { fail csv.ParseError { line: reader.error_line(), kind } }
 
   // Without this, an export that failed and left an empty file would pass for one with no rows.
-  if not has_header {
-    check_header([], csv.column_names<Row>(), optional_columns, 1)
+  if not has_header and own.first_where(name => not optional_columns.has(name)) is some(name) {
+    fail MissingColumn { name }
   }
 
   if expected_rows is some(expected) and found != expected {

@@ -30,6 +30,13 @@ test "a column that's needed can't be repeated, since either could be meant" {
   expect rows_of(text) fails csv.ParseError { line: 1, kind: :duplicate_column }
 }
 
+test "a heading with a line break or a form feed after it isn't read, but counts as a repeat" {
+  lookalike = "\"family{each("\n", "\u{c}")}\""
+  expect rows_of("line,family,{lookalike}") fails csv.ParseError { kind: :duplicate_column, .. }
+  expect rows_of("line,{lookalike}\n1,lee") fails csv.RecordError { column: "family", .. }
+  expect rows_of("line,{lookalike}").is_empty()
+}
+
 test "a row that's damaged or cut short is refused, with its line number" {
   (row, kind) = each(
     ("2", csv.ErrorKind.wrong_cell_count),
