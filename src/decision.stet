@@ -28,13 +28,13 @@ pub fn decide(catalog: Catalog, account: Account, live: Settings, keep: Set<Text
 
   claim if result is :repair(_) | :kept_conflicts(_) {
     (result is :kept_conflicts(_))
-      == (rules.is_obstructed(catalog, account, live, keep)
+      == (rules.has_kept_in_way(catalog, account, live, keep)
         or rules.excludes_kept(account, live, keep))
   }
 
   claim if result is :kept_conflicts(conflicts) {
     not conflicts.is_empty() and every conflict in conflicts {
-      (conflict is :in_way(_, _)) == rules.is_obstructed(catalog, account, live, keep)
+      (conflict is :in_way(_, _)) == rules.has_kept_in_way(catalog, account, live, keep)
     }
   }
 

@@ -2,7 +2,7 @@
 import ./account { Account }
 import ./catalog { Catalog }
 import ./network { Settings }
-import ./ordering { is_surplus, must_make_way }
+import ./ordering { is_surplus, is_in_way }
 import ./rules
 import ./surplus
 
@@ -28,7 +28,7 @@ fn in_way(
 ) -> List<KeptConflict> {
   proved require every feature: Text { wanted.has(feature) == account.is_bought(feature) }
 
-  claim result.is_empty() == not rules.is_obstructed(catalog, account, live, keep)
+  claim result.is_empty() == not rules.has_kept_in_way(catalog, account, live, keep)
   claim every conflict in result { conflict is :in_way(_, _) }
 
   kept = live.keys().filter(feature => keep.has(feature) and not wanted.has(feature)).sorted()
@@ -40,13 +40,13 @@ fn in_way(
 
   var found = List<KeptConflict>()
   for at, missing in lacking {
-    invariant found.is_empty() or rules.is_obstructed(catalog, account, live, keep)
+    invariant found.is_empty() or rules.has_kept_in_way(catalog, account, live, keep)
     invariant not found.is_empty() or every done in lacking[..at] {
-      every other in kept { not must_make_way(catalog, account, other, done) }
+      every other in kept { not is_in_way(catalog, account, other, done) }
     }
 
-    others = surplus.in_way(catalog, account, kept, missing)
-    prove others.is_empty() or must_make_way(catalog, account, others[0], missing)
+    others = surplus.features_in_way(catalog, account, kept, missing)
+    prove others.is_empty() or is_in_way(catalog, account, others[0], missing)
     if not others.is_empty() { found.push(:in_way(missing, others)) }
   }
 
@@ -76,10 +76,10 @@ pub fn find(
   proved require every feature: Text { wanted.has(feature) == account.is_bought(feature) }
 
   claim result.is_empty()
-    == not (rules.is_obstructed(catalog, account, live, keep)
+    == not (rules.has_kept_in_way(catalog, account, live, keep)
       or rules.excludes_kept(account, live, keep))
   claim every conflict in result {
-    (conflict is :in_way(_, _)) == rules.is_obstructed(catalog, account, live, keep)
+    (conflict is :in_way(_, _)) == rules.has_kept_in_way(catalog, account, live, keep)
   }
 
   if keep.is_empty() { return [] }

@@ -405,10 +405,10 @@ fn World.check_line(self, line: Str, found: audit.Audit) {
   kept = unbought.filter(item => item.is_kept)
   for item in kept { wanted[item.feature] = live[item.feature] }
 
-  is_obstructed = @left_alone(line, wanted) is none
+  has_kept_in_way = @left_alone(line, wanted) is none
     and wanted.any((feature, _) => not live.has(feature) and is_in_way(kept, live, feature))
   said = section(found.report, line)
-  if is_obstructed or not can_all_start(bought, wanted, live) {
+  if has_kept_in_way or not can_all_start(bought, wanted, live) {
     expect is_held and not said.any(reason => reason.ends_with("which is kept"))
     return
   }

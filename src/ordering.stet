@@ -118,7 +118,7 @@ spec fn is_excluded(account: Account, feature: Text, other: Text) -> Bool {
 }
 
 // Whether `other` isn't bought, and has to be off before `feature` comes on.
-pub spec fn must_make_way(catalog: Catalog, account: Account, other: Text, feature: Text) -> Bool {
+pub spec fn is_in_way(catalog: Catalog, account: Account, other: Text, feature: Text) -> Bool {
   (is_excluded(account, feature, other) and not account.is_bought(other))
     or stray_excludes(catalog, account, other, feature)
 }

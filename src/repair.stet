@@ -5,10 +5,10 @@ import ./account { Account }
 import ./catalog { Catalog }
 import ./missing { Missing }
 import ./network { Setting, Settings }
-import ./ordering { is_prerequisite, must_make_way, relies_on, waits_for }
+import ./ordering { is_prerequisite, is_in_way, relies_on, waits_for }
 import ./rules {
   adjusts_in_order, can_start_nothing, clears_way, is_deadlock, is_forced_off, is_in_clearing,
-  is_in_safe_order, is_obstructed, keeps_service_up, lowers_amount, may_switch_off, may_switch_on,
+  is_in_safe_order, has_kept_in_way, keeps_service_up, lowers_amount, may_switch_off, may_switch_on,
   only_corrects, removes_dependents_first,
 }
 import ./steps { Change, Step, setting_after }
@@ -33,11 +33,10 @@ spec fn Job.is_sound(self) -> Bool {
     })
     and (every feature, listed in @surplus.in_way_of {
       every other: Text {
-        listed.has(other)
-          == (@live.has(other) and must_make_way(@catalog, @account, other, feature))
+        listed.has(other) == (@live.has(other) and is_in_way(@catalog, @account, other, feature))
       }
     })
-    and not is_obstructed(@catalog, @account, @live, @keep)
+    and not has_kept_in_way(@catalog, @account, @live, @keep)
 }
 
 // The steps so far, and the settings that they lead to.
@@ -128,12 +127,11 @@ fn Draft.switch_off(edit self, job: Job, features: [Text]) {
 }
 
 // The features that still have to go off before this missing one comes on.
-fn Draft.blockers(self, job: Job, feature: Text) -> List<Text> {
+fn Draft.still_in_way(self, job: Job, feature: Text) -> List<Text> {
   proved require job.is_sound() and @is_sound(job)
 
   claim every other: Text {
-    result.has(other)
-      == (@now.has(other) and must_make_way(job.catalog, job.account, other, feature))
+    result.has(other) == (@now.has(other) and is_in_way(job.catalog, job.account, other, feature))
   }
 
   job.surplus.in_way_of[feature].filter(other => @now.has(other))
@@ -149,9 +147,9 @@ spec fn only_starts_features(job: Job, steps: [Step]) -> Bool {
   }
 }
 
-spec fn Draft.is_blocked(self, job: Job, feature: Text) -> Bool {
+spec fn Draft.has_any_in_way(self, job: Job, feature: Text) -> Bool {
   any other: Text {
-    @now.has(other) and must_make_way(job.catalog, job.account, other, feature)
+    @now.has(other) and is_in_way(job.catalog, job.account, other, feature)
   }
 }
 
@@ -174,7 +172,7 @@ fn Draft.switch_on(edit self, job: Job, feature: Text) {
   proved require job.is_sound() and @is_sound(job) and job.wanted.has(feature)
   proved require job.account.is_consistent() and @is_ready(job, feature)
   proved require not @now.has(feature) and only_starts_features(job, @steps)
-  proved require if @is_blocked(job, feature) {
+  proved require if @has_any_in_way(job, feature) {
     can_start_nothing(job.catalog, job.account, job.live, @steps)
   }
 
@@ -196,13 +194,13 @@ fn Draft.switch_on(edit self, job: Job, feature: Text) {
     ordering.waits_only_for_bought(job.account, feature, other)
   }
 
-  removals = job.surplus.with_dependents(@blockers(job, feature))
+  removals = job.surplus.with_dependents(@still_in_way(job, feature))
   spec earlier = @steps
   prove every other in removals {
     is_forced_off(job.catalog, job.account, job.live, earlier, other, feature)
   }
 
-  prove removals.is_empty() or @is_blocked(job, feature)
+  prove removals.is_empty() or @has_any_in_way(job, feature)
   @switch_off(job, removals)
   @correct(job, feature)
   proof starts_one_more(job, earlier, @steps, removals, feature)
@@ -214,12 +212,12 @@ fn Draft.least_disturbing(self, job: Job, ready: [Text]) -> Text? {
 
   claim (result is none) == ready.is_empty()
   claim if result is some(next) { ready.has(next) }
-  claim if result is some(next) and @is_blocked(job, next) {
-    every feature in ready { @is_blocked(job, feature) }
+  claim if result is some(next) and @has_any_in_way(job, next) {
+    every feature in ready { @has_any_in_way(job, feature) }
   }
 
-  counts = ready.map(feature => @blockers(job, feature).size)
-  prove every at, feature in ready { (counts[at] > 0) == @is_blocked(job, feature) }
+  counts = ready.map(feature => @still_in_way(job, feature).size)
+  prove every at, feature in ready { (counts[at] > 0) == @has_any_in_way(job, feature) }
   ready[try counts.find_min_by(count => count)]
 }
 
@@ -272,7 +270,7 @@ fn Draft.switch_on_missing(edit self, job: Job, take missing: Missing) {
     }
 
     next = @least_disturbing(job, ready) else panic("only a deadlock leaves nothing ready")
-    prove if @is_blocked(job, next) {
+    prove if @has_any_in_way(job, next) {
       can_start_nothing(job.catalog, job.account, job.live, @steps)
     } by {
       all_are_held_up(job, self)
@@ -320,7 +318,7 @@ pub fn plan(
   take missing: Missing,
   keep: Set<Text>,
 ) -> List<Step> {
-  proved require account.is_consistent() and not is_obstructed(catalog, account, live, keep)
+  proved require account.is_consistent() and not has_kept_in_way(catalog, account, live, keep)
   proved require every feature: Text { wanted.has(feature) == account.is_bought(feature) }
   proved require missing.is_sound(account, live)
   proved require every group: List<Text> { not is_deadlock(account, live, group) }

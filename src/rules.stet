@@ -3,7 +3,7 @@
 import ./account { Account }
 import ./catalog { Catalog }
 import ./network { Settings }
-import ./ordering { is_prerequisite, must_make_way, relies_on, waits_for }
+import ./ordering { is_prerequisite, is_in_way, relies_on, waits_for }
 import ./steps { Change, Step, setting_after }
 
 // Whether these are all missing features, and each waits for another of them.
@@ -16,7 +16,7 @@ pub spec fn is_deadlock(account: Account, live: Settings, features: [Text]) -> B
 }
 
 // Whether a kept feature is on, and would have to go off before a missing one could come on.
-pub spec fn is_obstructed(
+pub spec fn has_kept_in_way(
   catalog: Catalog,
   account: Account,
   live: Settings,
@@ -27,7 +27,7 @@ pub spec fn is_obstructed(
       and live.has(kept)
       and account.is_bought(missing)
       and not live.has(missing)
-      and must_make_way(catalog, account, kept, missing)
+      and is_in_way(catalog, account, kept, missing)
   }
 }
 
@@ -49,7 +49,7 @@ pub spec fn may_switch_on(
   every other: Text {
     is_on = setting_after(live, earlier, other) is not none
     (is_on or not (is_prerequisite(account, other, feature) or waits_for(account, feature, other)))
-      and not (is_on and must_make_way(catalog, account, other, feature))
+      and not (is_on and is_in_way(catalog, account, other, feature))
   }
 }
 
@@ -108,10 +108,10 @@ pub spec fn is_forced_off(
   feature: Text,
   new: Text,
 ) -> Bool {
-  any blocker: Text {
-    setting_after(live, earlier, blocker) is not none
-      and must_make_way(catalog, account, blocker, new)
-      and relies_on(catalog, account, live, feature, blocker)
+  any other: Text {
+    setting_after(live, earlier, other) is not none
+      and is_in_way(catalog, account, other, new)
+      and relies_on(catalog, account, live, feature, other)
   }
 }
 

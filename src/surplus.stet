@@ -6,7 +6,7 @@ import ./account { Account, source }
 import ./catalog { Catalog }
 import ./chains { Links, fits, is_linked, leads }
 import ./network { Settings }
-import ./ordering { is_stray, is_surplus, must_make_way, relies_on, supports, was_prerequisite }
+import ./ordering { is_stray, is_surplus, is_in_way, relies_on, supports, was_prerequisite }
 
 pub type Surplus {
   pub readonly removal_order: List<Text>,  // each before those that it relies on
@@ -57,11 +57,16 @@ fn needs_of(catalog: Catalog, account: Account, feature: Text) -> List<Text> {
 }
 
 // Those of the unbought features that have to go off before `new` comes on.
-pub fn in_way(catalog: Catalog, account: Account, unbought: [Text], new: Text) -> List<Text> {
+pub fn features_in_way(
+  catalog: Catalog,
+  account: Account,
+  unbought: [Text],
+  new: Text,
+) -> List<Text> {
   proved require every feature in unbought { not account.is_bought(feature) }
 
   claim every other: Text {
-    result.has(other) == (unbought.has(other) and must_make_way(catalog, account, other, new))
+    result.has(other) == (unbought.has(other) and is_in_way(catalog, account, other, new))
   }
 
   clashes = Set.of(ordering.clashes(account, new))
@@ -203,7 +208,7 @@ pub fn Surplus.new(
 
   claim every feature, listed in result.in_way_of {
     every other: Text {
-      listed.has(other) == (live.has(other) and must_make_way(catalog, account, other, feature))
+      listed.has(other) == (live.has(other) and is_in_way(catalog, account, other, feature))
     }
   }
 
@@ -239,7 +244,9 @@ pub fn Surplus.new(
 
   var in_way_of = Map<Text, List<Text>>()
   for new, _ in wanted {
-    if not live.has(new) { in_way_of[new] = in_way(catalog, account, features, new) }
+    if not live.has(new) {
+      in_way_of[new] = features_in_way(catalog, account, features, new)
+    }
   }
 
   Surplus { removal_order: removal_order(features, dependents), in_way_of, dependents }

@@ -44,7 +44,7 @@ proof fn starts_one_more(
 proof fn all_are_held_up(job: Job, draft: Draft) {
   require job.is_sound(), draft.is_sound(job)
   require every feature, _ in job.wanted {
-    draft.now.has(feature) or not draft.is_ready(job, feature) or draft.is_blocked(job, feature)
+    draft.now.has(feature) or not draft.is_ready(job, feature) or draft.has_any_in_way(job, feature)
   }
 
   claim can_start_nothing(job.catalog, job.account, job.live, draft.steps)
