@@ -3,7 +3,7 @@ import json { Json }
 import ./chains { Links, is_linked }
 import ./names { Name }
 
-pub type Amount = Int where it >= 0
+pub type GrantedAmount = Int where it >= 0
 
 pub type Kind =
   | switch     // on or off
@@ -12,7 +12,7 @@ pub type Kind =
 
 pub data Bundle {
   grants: List<Text> = [],
-  allowances: Map<Text, Amount> = Map(),
+  allowances: Map<Text, GrantedAmount> = Map(),
   requires: List<Text> = [],
   excludes: List<Text> = [],
   is_shared: Bool = false,
@@ -115,7 +115,7 @@ fn Bundle.mistake(self, feature: Str, listed_as: Kind?) -> Mistake? {
   none
 }
 
-spec fn is_gathered(found: Map<Text, Set<Text>>, feature: Text, other: Text) -> Bool {
+spec fn is_linked_in_sets(found: Map<Text, Set<Text>>, feature: Text, other: Text) -> Bool {
   found.get(feature) is some(others) and others.has(other)
 }
 
@@ -130,7 +130,7 @@ fn gather_links(bundles: Bundles, targets: fn(Bundle, Text) -> List<Text>) -> Li
   var found = Map<Text, Set<Text>>()
   for _, bundle in bundles {
     invariant every feature: Text, other: Text {
-      is_gathered(found, feature, other) == any name, done in bundles {
+      is_linked_in_sets(found, feature, other) == any name, done in bundles {
         not _rest.has(name) and done.gives(feature) and targets(done, feature).has(other)
       }
     }
@@ -139,8 +139,8 @@ fn gather_links(bundles: Bundles, targets: fn(Bundle, Text) -> List<Text>) -> Li
     given = bundle.grants + bundle.allowances.keys()
     for at, next in given {
       invariant every feature: Text, other: Text {
-        is_gathered(found, feature, other)
-          == (is_gathered(before, feature, other)
+        is_linked_in_sets(found, feature, other)
+          == (is_linked_in_sets(before, feature, other)
             or (given[..at].has(feature) and targets(bundle, feature).has(other)))
       }
 
@@ -151,7 +151,7 @@ fn gather_links(bundles: Bundles, targets: fn(Bundle, Text) -> List<Text>) -> Li
   links = Map.of(found.keys(), feature => (feature, found[feature].keys()))
   prove every feature: Text { links.has(feature) == found.has(feature) }
   prove every feature: Text, other: Text {
-    is_linked(links, feature, other) == is_gathered(found, feature, other)
+    is_linked(links, feature, other) == is_linked_in_sets(found, feature, other)
   }
 
   links

@@ -1,9 +1,11 @@
-// Says why the network differs from billing. This is for people, and has no effect on the repairs.
+// Says why the network differs from billing. The cause goes into the repair list, which a program
+// reads, and the words go into the report. Neither affects which steps there are, or their order.
 import ./account { Account, Purchase }
 import ./network { Setting }
 import ./standing { Start }
 import ./steps { Change, Step }
 
+// The list has a cause's name, and the report has its title.
 pub table Cause | title: Str {
   plan_change   | "half-finished plan change"
   early         | "early"

@@ -17,9 +17,9 @@ pub Setting is Shown {
   }
 }
 
-type Amount = i128 where it >= 0
-data Row { line: LineName, feature: Name, amount: Amount?, pool: Name? }
-Row is csv.Csv
+type LiveAmount = i128 where it >= 0
+data NetworkRow { line: LineName, feature: Name, amount: LiveAmount?, pool: Name? }
+NetworkRow is csv.Csv
 
 pub data SetTwice { file_line: Int, line: Text, feature: Text }
 
@@ -37,7 +37,7 @@ pub RepairListGiven is Shown {
   }
 }
 
-// A repair list has all of a Row's columns, so only its others tell it from an export.
+// A repair list has all of an export's columns, so only its others tell the two apart.
 fn refuse_repair_list(headings: [Text]) {
   if ["step", "action", "cause"].all(name => has_column(headings, name)) { fail RepairListGiven {} }
 }
@@ -49,7 +49,7 @@ pub fn parse(text: Str, expected_rows: RowCount? = none) -> Map<LineName, Settin
   }
 
   var lines = Map<LineName, Settings>()
-  csv_rows.each_row<Row>(text, [], expected_rows, refuse_repair_list, (row, file_line) => {
+  csv_rows.each_row<NetworkRow>(text, [], expected_rows, refuse_repair_list, (row, file_line) => {
     setting = Setting { amount: row.amount, pool: row.pool }
     edit settings = lines.get_or_insert(row.line, Map())
     if settings.get_or_insert(row.feature, setting) != setting {

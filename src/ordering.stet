@@ -110,21 +110,21 @@ pub spec fn stray_excludes(catalog: Catalog, account: Account, stray: Text, feat
     and (any _, bundle in catalog.bundles { bundle.gives(stray) and bundle.excludes.has(feature) })
 }
 
-// Whether the line's own bundles keep two features apart. Ended ones count, since what they left on
-// the network is still subject to their exclusions.
-spec fn is_excluded(account: Account, feature: Text, other: Text) -> Bool {
+// Whether the line's own bundles forbid having both features. Ended ones count, since what they
+// left on the network is still subject to their exclusions.
+spec fn are_separated(account: Account, feature: Text, other: Text) -> Bool {
   (any purchase in account.active { purchase.bundle.separates(feature, other) })
     or (any purchase in account.ended { purchase.bundle.separates(feature, other) })
 }
 
 // Whether `other` isn't bought, and has to be off before `feature` comes on.
 pub spec fn is_in_way(catalog: Catalog, account: Account, other: Text, feature: Text) -> Bool {
-  (is_excluded(account, feature, other) and not account.is_bought(other))
+  (are_separated(account, feature, other) and not account.is_bought(other))
     or stray_excludes(catalog, account, other, feature)
 }
 
 pub fn clashes(account: Account, feature: Text) -> List<Text> {
-  claim every other: Text { result.has(other) == is_excluded(account, feature, other) }
+  claim every other: Text { result.has(other) == are_separated(account, feature, other) }
 
   account.active.flat_map(purchase => purchase.bundle.clashes(feature))
     + account.ended.flat_map(purchase => purchase.bundle.clashes(feature))

@@ -26,7 +26,7 @@ data Job {
 spec fn Job.is_sound(self) -> Bool {
   (every feature: Text {
     @wanted.has(feature) == @account.is_bought(feature)
-      and @surplus.removal_order.has(feature) == (@live.has(feature) and not @wanted.has(feature))
+      and @surplus.unbought.has(feature) == (@live.has(feature) and not @wanted.has(feature))
   })
     and (every feature: Text, other: Text {
       @surplus.relies_on(feature, other) == relies_on(@catalog, @account, @live, feature, other)
@@ -111,7 +111,7 @@ fn Draft.adjust(edit self, job: Job, features: [Text]) {
 
 // Switches off those of these surplus features that are still on, and aren't kept.
 fn Draft.switch_off(edit self, job: Job, features: [Text]) {
-  proved require job.is_sound() and @is_sound(job) and job.surplus.is_removal_order(features)
+  proved require job.is_sound() and @is_sound(job) and job.surplus.has_dependents_first(features)
   proved require every feature in features { not job.wanted.has(feature) }
 
   claim @is_sound(job)
@@ -194,16 +194,16 @@ fn Draft.switch_on(edit self, job: Job, feature: Text) {
     ordering.waits_only_for_bought(job.account, feature, other)
   }
 
-  removals = job.surplus.with_dependents(@still_in_way(job, feature))
+  affected = job.surplus.with_dependents(@still_in_way(job, feature))
   spec earlier = @steps
-  prove every other in removals {
+  prove every other in affected {
     is_forced_off(job.catalog, job.account, job.live, earlier, other, feature)
   }
 
-  prove removals.is_empty() or @has_any_in_way(job, feature)
-  @switch_off(job, removals)
+  prove affected.is_empty() or @has_any_in_way(job, feature)
+  @switch_off(job, affected)
   @correct(job, feature)
-  proof starts_one_more(job, earlier, @steps, removals, feature)
+  proof starts_one_more(job, earlier, @steps, affected, feature)
 }
 
 // All that can come on without disturbing anything goes first.
@@ -346,7 +346,7 @@ pub fn plan(
   spec raised = draft.steps
   draft.adjust(job, staying.cut)
   spec adjusted = draft.steps
-  draft.switch_off(job, job.surplus.removal_order)
+  draft.switch_off(job, job.surplus.unbought)
   proof phases_keep_service_up(job, started, adjusted, draft.steps, staying.uncut + staying.cut)
   proof phases_adjust_in_order(job, started, raised, adjusted, draft.steps, staying)
   draft.steps

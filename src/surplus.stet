@@ -8,12 +8,13 @@ import ./chains { Links, fits, is_linked, leads }
 import ./network { Settings }
 import ./ordering { is_stray, is_surplus, is_in_way, relies_on, supports, was_prerequisite }
 
+// Kept features are here like any other, since a chain may run through one. repair.stet skips them.
 pub type Surplus {
-  pub readonly removal_order: List<Text>,  // each before those that it relies on
-  pub readonly in_way_of: Links,           // for each missing feature, those that have to go first
+  pub readonly unbought: List<Text>,  // each before those that it relies on
+  pub readonly in_way_of: Links,      // for each missing feature, those that have to go first
   dependents: Links,
 }
-  claim @is_removal_order(@removal_order)
+  claim @has_dependents_first(@unbought)
 
 spec fn is_dependent(dependents: Links, feature: Text, other: Text) -> Bool {
   opaque
@@ -25,7 +26,7 @@ pub spec fn Surplus.relies_on(self, feature: Text, other: Text) -> Bool {
 }
 
 // Whether the list has all that relies on its features, and has that first unless it's mutual.
-pub spec fn Surplus.is_removal_order(self, features: [Text]) -> Bool {
+pub spec fn Surplus.has_dependents_first(self, features: [Text]) -> Bool {
   (every feature in features {
     every other: Text {
       if @relies_on(other, feature) { features.has(other) }
@@ -168,7 +169,7 @@ fn rank(features: [Text], dependents: Links) -> Map<Text, Int> {
   ranks
 }
 
-fn removal_order(features: [Text], dependents: Links) -> List<Text> {
+fn sort_dependents_first(features: [Text], dependents: Links) -> List<Text> {
   claim every feature: Text { result.has(feature) == features.has(feature) }
   claim every late in 0..result.size {
     every early in 0..late {
@@ -199,7 +200,7 @@ pub fn Surplus.new(
   proved require every feature: Text { wanted.has(feature) == account.is_bought(feature) }
 
   claim every feature: Text {
-    result.removal_order.has(feature) == is_surplus(account, live, feature)
+    result.unbought.has(feature) == is_surplus(account, live, feature)
   }
 
   claim every feature: Text, other: Text {
@@ -249,19 +250,19 @@ pub fn Surplus.new(
     }
   }
 
-  Surplus { removal_order: removal_order(features, dependents), in_way_of, dependents }
+  Surplus { unbought: sort_dependents_first(features, dependents), in_way_of, dependents }
 }
 
-// These surplus features and the ones that rely on them, in the order for removal.
+// These surplus features and the ones that rely on them, with dependents first.
 pub fn Surplus.with_dependents(self, features: [Text]) -> List<Text> {
-  claim every feature in features { result.has(feature) == @removal_order.has(feature) }
+  claim every feature in features { result.has(feature) == @unbought.has(feature) }
   claim every other in result {
-    @removal_order.has(other) and any feature in features { @relies_on(other, feature) }
+    @unbought.has(other) and any feature in features { @relies_on(other, feature) }
   }
 
-  claim @is_removal_order(result)
+  claim @has_dependents_first(result)
 
-  prove @is_removal_order(@removal_order)
+  prove @has_dependents_first(@unbought)
   affected = Set.of(affected_by(@dependents, features))
   prove every feature in features { is_dependent(@dependents, feature, feature) } by {
     chains.leads_to_itself(feature, (first, second) => is_linked(@dependents, first, second))
@@ -284,11 +285,11 @@ pub fn Surplus.with_dependents(self, features: [Text]) -> List<Text> {
     if affected.has(feature) and @relies_on(other, feature) { affected.has(other) }
   }
 
-  prove every feature in @removal_order {
+  prove every feature in @unbought {
     every other: Text {
-      if @relies_on(other, feature) { @removal_order.has(other) }
+      if @relies_on(other, feature) { @unbought.has(other) }
     }
   }
 
-  @removal_order.filter(feature => affected.has(feature))
+  @unbought.filter(feature => affected.has(feature))
 }

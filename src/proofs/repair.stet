@@ -14,19 +14,19 @@ proof fn starts_one_more(
   job: Job,
   earlier: [Step],
   steps: [Step],
-  removals: [Text],
+  affected: [Text],
   feature: Text,
 ) {
   require only_starts_features(job, earlier), only_corrects(job.live, job.wanted, steps)
   require earlier.size < steps.size <= Size.max_items(), earlier.is_prefix_of(steps)
   require steps[steps.size - 1].feature == feature, steps[steps.size - 1].change is :switch_on(_)
-  require every at in earlier.size..steps.size - 1 { removals.has(steps[at].feature) }
-  require every other in removals {
+  require every at in earlier.size..steps.size - 1 { affected.has(steps[at].feature) }
+  require every other in affected {
     not job.wanted.has(other)
       and is_forced_off(job.catalog, job.account, job.live, earlier, other, feature)
   }
 
-  require removals.is_empty() or can_start_nothing(job.catalog, job.account, job.live, earlier)
+  require affected.is_empty() or can_start_nothing(job.catalog, job.account, job.live, earlier)
 
   claim only_starts_features(job, steps)
 
@@ -59,9 +59,9 @@ proof fn phases_keep_service_up(
 ) {
   require only_starts_features(job, started), only_corrects(job.live, job.wanted, steps)
   require adds_steps_for(started, adjusted, staying),
-    adds_steps_for(adjusted, steps, job.surplus.removal_order)
+    adds_steps_for(adjusted, steps, job.surplus.unbought)
   require every feature in staying { job.wanted.has(feature) }
-  require every feature in job.surplus.removal_order { not job.wanted.has(feature) }
+  require every feature in job.surplus.unbought { not job.wanted.has(feature) }
 
   claim keeps_service_up(job.catalog, job.account, job.live, steps)
 
@@ -86,8 +86,8 @@ proof fn phases_adjust_in_order(
   require staying.is_sound(job.live, job.wanted)
   require adds_steps_for(started, raised, staying.uncut),
     adds_steps_for(raised, adjusted, staying.cut),
-    adds_steps_for(adjusted, steps, job.surplus.removal_order)
-  require every feature in job.surplus.removal_order { not job.wanted.has(feature) }
+    adds_steps_for(adjusted, steps, job.surplus.unbought)
+  require every feature in job.surplus.unbought { not job.wanted.has(feature) }
 
   claim adjusts_in_order(steps)
 
