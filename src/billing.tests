@@ -1,12 +1,11 @@
 import csv
 import random { Rng }
 import time { Date }
-import ./fixtures { example_catalog }
+import ./fixtures { billing_columns, billing_of, example_catalog, pick }
 
-// Describes line 1's account, given these rows with spaces between them.
-fn line_1(rows: Str, columns: Str = "line,family,bundle,status") -> Text {
-  text = "{columns}\n" + rows.replace(" ", "\n")
-  billing = parse(text, example_catalog(), as_of: Date.parse("2027-01-08"))
+// Describes line 1's account on 2027-01-08, given these rows with spaces between them.
+fn line_1(rows: Str, columns: Str = billing_columns) -> Text {
+  billing = parse(billing_of(rows, columns), example_catalog(), as_of: Date.parse("2027-01-08"))
   account = billing.account("1") catch doubt { return "{doubt}" }
   active = account.active.map(purchase => "{purchase.count} {purchase.name}")
   (active + account.ended.map(purchase => "ended {purchase.name}")).join(", ")
@@ -56,7 +55,7 @@ test "a suspended row counts as an active one" {
 test "an upcoming row is a record of its line, but joins no family and raises no doubt" {
   upcoming = "1,{each("", "lee", "kim")},{each("plus", "gold", "family_20")},active,2027-01-09"
   others = "2,lee,family_20,active, 2,lee,family_20,ended,"
-  columns = "line,family,bundle,status,starts"
+  columns = "{billing_columns},starts"
   expect line_1("{upcoming} {others}", columns) == ""
   expect line_1("1,kim,basic,active, {upcoming} {others}", columns) == "1 basic"
 }
@@ -65,8 +64,6 @@ test "an unknown status is refused" {
   status = each("paused", "upcoming", "Suspended", "")
   expect line_1("1,,basic,{status}") fails csv.RecordError { column: "status", line: 2, .. }
 }
-
-fn pick(edit rng: Rng, choices: [Text]) -> Text { choices[rng.below(choices.size)] }
 
 // The word's letters in either case, and now and then something else around them.
 fn respelled(edit rng: Rng, word: Str) -> Text {

@@ -1,5 +1,6 @@
 import csv
 import random { Rng }
+import ./fixtures { pick }
 
 data Pair { line: Text, family: Text? }
 Pair is csv.Csv
@@ -55,8 +56,6 @@ test "a row that's damaged or cut short is refused, with its line number" {
 test "a row may be of any length" {
   expect rows_of("line,family,note\n1,,{"x".repeat(1_100_000)}").size == 1
 }
-
-fn pick(edit rng: Rng, choices: [Text]) -> Text { choices[rng.below(choices.size)] }
 
 // Any cell may be quoted, and may have spaces around it.
 fn written_row(edit rng: Rng, cells: [Text], ending: Str) -> Text {

@@ -1,4 +1,5 @@
-// Accounts and settings for tests, written as words, with the bundles of the example catalog.
+// Accounts, settings and exports for tests, written as words, with the example catalog's bundles.
+import random { Rng }
 import ./account { Account, Purchase }
 import ./catalog { Bundle, Catalog }
 import ./network { Setting, Settings }
@@ -8,6 +9,13 @@ pub const billing_file: Str = embed "../example/billing.csv"
 pub const network_file: Str = embed "../example/network.csv"
 pub const report_file: Str = embed "../example/report.txt"
 pub const repairs_file: Str = embed "../example/repairs.csv"
+
+pub const billing_columns = "line,family,bundle,status"
+pub const dated_columns = "{billing_columns},starts,ends"
+
+// The right settings for a line that has bought `basic`, or `plus`.
+pub const on_basic = "sms data data_gb=2"
+pub const on_plus = "sms data hotspot roaming data_gb=10"
 
 pub fn example_catalog() -> Catalog { catalog.parse(catalog_file) }
 
@@ -41,3 +49,25 @@ pub fn running(words: Str) -> Settings {
     (copy feature, Setting { amount, pool })
   })
 }
+
+// Billing's export, from its rows with spaces or line breaks between them.
+pub fn billing_of(rows: Str, columns: Str = billing_columns) -> Text {
+  "{columns}\n" + rows.words().map(row => "{row}\n").join("")
+}
+
+pub fn dated_billing_of(rows: Str) -> Text { billing_of(rows, dated_columns) }
+
+// The network's export, from each line's name and its settings, in the words that `running` reads.
+pub fn network_of(lines: [(Str, Str)]) -> Text {
+  var text = "line,feature,amount,pool\n"
+  for (line, words) in lines {
+    for feature, setting in running(words) {
+      amount = setting.amount.map(number => "{number}")
+      text.add("{line},{feature},{amount else ""},{setting.pool else ""}\n")
+    }
+  }
+
+  text
+}
+
+pub fn pick(edit rng: Rng, choices: [Text]) -> Text { choices[rng.below(choices.size)] }

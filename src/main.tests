@@ -6,7 +6,7 @@ import server/scenarios {
   write_file,
 }
 import shlex
-import ./fixtures
+import ./fixtures { billing_of, dated_billing_of, dated_columns, network_of, on_basic, on_plus }
 
 const inputs = "--catalog catalog --billing billing --network network"
 const command = "{inputs} --repairs repairs"
@@ -65,7 +65,7 @@ test "bad input is named, and nothing is saved" with scenarios {
     ),
     (
       "network",
-      network_of([("555-0771", "{on_basic} data_gb,7,")]),
+      network_of([("555-0771", on_basic), ("555-0771", "data_gb=7")]),
       "line 5: 555-0771 already has another setting for data_gb",
     ),
   )
@@ -99,7 +99,7 @@ test "whatever fails, there's never half a repair list" with scenarios {
 
 test "two runs at once leave one whole list" with scenarios {
   with_example(() => {
-    write_file("other", "line,feature,amount,pool\n")
+    write_file("other", network_of([]))
     check_concurrent(command, command.replace("--network network", "--network other"))
   })
 }
@@ -128,16 +128,9 @@ test "damaged input causes no panic" (file: u8, position: u16, new_byte: u8?) {
 }
 
 // Line 555-0301 has moved from basic to plus, and the network is right.
-const cut_billing = "line,family,bundle,status\n555-0301,,basic,ended\n"
-const whole_billing = cut_billing + "555-0301,,plus,active\n"
-const plus_network = """
-  line,feature,amount,pool
-  555-0301,sms,,
-  555-0301,data,,
-  555-0301,hotspot,,
-  555-0301,roaming,,
-  555-0301,data_gb,10,
-  """
+const cut_billing = billing_of("555-0301,,basic,ended")
+const whole_billing = billing_of("555-0301,,basic,ended 555-0301,,plus,active")
+const plus_network = network_of([("555-0301", on_plus)])
 
 fn run_on(billed: Str, live: Str, options: Str = "") -> CommandResult {
   write_file("billing", billed)
@@ -205,8 +198,8 @@ test "repeats count, empty lines don't, and a row may span lines" with scenarios
 }
 
 test "with the right counts, a line that has really ended is switched off" with scenarios {
-  billed = "line,family,bundle,status\n555-0303,,classic_voice,ended\n"
-  live = "line,feature,amount,pool\n555-0303,voice_3g,,\n"
+  billed = billing_of("555-0303,,classic_voice,ended")
+  live = network_of([("555-0303", "voice_3g")])
   with_example(() => {
     expect run_on(billed, live, "--billing-rows 1 --network-rows 1") == CommandResult {
       stdout: "555-0303: to repair\n"
@@ -218,7 +211,7 @@ test "with the right counts, a line that has really ended is switched off" with 
 
 test "a count of 0 is right for an export that has only its heading" with scenarios {
   with_example(() => {
-    expect run_on("line,family,bundle,status\n", plus_network, "--billing-rows 0 --network-rows 5")
+    expect run_on(billing_of(""), plus_network, "--billing-rows 0 --network-rows 5")
       == CommandResult {
         exit_code: 1,
         stdout: "555-0301: held for a person\n  billing has no record of this line\n"
@@ -318,7 +311,7 @@ fn expect_refused_in_name(char: Char, position: u8) {
     "billing: line 5: {reason}",
   )
   expect_stopped(
-    run_on(whole_billing, plus_network + "\n\"{name}\",fax,,\n"),
+    run_on(whole_billing, plus_network + "\"{name}\",fax,,\n"),
     "network: line 7: {reason}",
   )
 }
@@ -344,26 +337,16 @@ test "the message gives the first such character, and the row's line in the file
   )
 }
 
-const dated_heading = "line,family,bundle,status,starts,ends\n"
-const on_basic = "sms,, data,, data_gb,2,"
-const on_plus = "sms,, data,, hotspot,, roaming,, data_gb,10,"
-
-// The network's export, from each line's name and its rows with spaces between them.
-fn network_of(lines: [(Str, Str)]) -> Text {
-  rows = lines.flat_map(((line, live)) => live.words().map(row => "{line},{row}\n"))
-  "line,feature,amount,pool\n{rows.join("")}"
-}
-
 // Three customers whose plans change on 2027-02-01.
 fn run_on_plan_changes(options: Str) -> CommandResult {
-  billed = dated_heading + """
+  billed = dated_billing_of("""
     555-0401,,plus,ended,2026-03-01,2027-01-31
     555-0401,,basic,active,2027-02-01,
     555-0402,,basic,active,,2027-01-31
     555-0402,,plus,active,2027-02-01,9999-12-31
     555-0403,,basic,active,,
     555-0403,,no_data,active,2027-02-01,
-    """
+    """)
   live = network_of([("555-0401", on_plus), ("555-0402", on_plus), ("555-0403", on_basic)])
   run_on(billed, live, options)
 }
@@ -413,14 +396,14 @@ test "a date in billing needs --as-of" with scenarios {
   with_example(() => {
     expect_stopped(run_on_plan_changes(""), message)
     for row in ["1,,plus,active,2027-01-08,", "1,,plus,ended,,2027-01-08"] {
-      expect_stopped(run_on(dated_heading + row, plus_network), message)
+      expect_stopped(run_on(dated_billing_of(row), plus_network), message)
     }
   })
 }
 
 test "blank dates set no limit, and either column may be missing" with scenarios {
   (billed, options) = each(
-    (dated_heading + "555-0301,,plus,active, ,\"\"", ""),
+    ("{dated_columns}\n555-0301,,plus,active, ,\"\"", ""),
     ("ends,line,family,bundle,status\n 2027-01-08 ,555-0301,,plus,ended", "--as-of 2027-01-08"),
     ("line,family,bundle,status,starts\n555-0301,,plus,active,2027-01-08", "--as-of 2027-01-08"),
   )
@@ -446,11 +429,11 @@ test "a date has to be a real day, written as YYYY-MM-DD" with scenarios {
     "2027-01-08T00:00:00Z",
     "2027-01-08 00:00:00",
   )
-  billed = dated_heading + "555-0441,,basic,active,,\n555-0441,,travel,active,"
+  rows = "555-0441,,basic,active,,\n555-0441,,travel,active,"
   with_example(() => {
     for (column, cells) in [("starts", "{date},"), ("ends", ",{date}")] {
       expect_stopped(
-        run_on(billed + cells, plus_network, "--as-of 2027-01-08"),
+        run_on("{dated_columns}\n{rows}{cells}", plus_network, "--as-of 2027-01-08"),
         "billing: line 3: {column} isn't a real day, written as YYYY-MM-DD",
       )
     }
@@ -463,7 +446,7 @@ test "a date has to be a real day, written as YYYY-MM-DD" with scenarios {
 }
 
 test "a row can't end before it starts" with scenarios {
-  billed = dated_heading + "555-0451,,basic,{each("active", "ended")},2027-01-08,2027-01-07"
+  billed = dated_billing_of("555-0451,,basic,{each("active", "ended")},2027-01-08,2027-01-07")
   with_example(() => {
     result = run_on(billed, plus_network, "--as-of 2027-01-08")
     expect_stopped(result, "billing: line 2: ends is before starts")
@@ -481,8 +464,7 @@ test "a date column can't be there twice, even with no rows" with scenarios {
 }
 
 test "a suspended line gets no steps, and a shared row suspends its family" with scenarios {
-  billed = """
-    line,family,bundle,status
+  billed = billing_of("""
     555-0421,lee,basic,suspended
     555-0421,lee,family_20,active
     555-0422,lee,basic,active
@@ -491,12 +473,12 @@ test "a suspended line gets no steps, and a shared row suspends its family" with
     555-0424,kim,basic,active
     555-0425,,plus,suspended
     555-0425,,travel,active
-    """
+    """)
   live = network_of([
-    ("555-0421", "data_bar,,"),
+    ("555-0421", "data_bar"),
     ("555-0422", on_basic),
     ("555-0423", on_basic),
-    ("555-0424", "sms,, data,, data_gb,2, family_gb,20,kim"),
+    ("555-0424", "{on_basic} family_gb=20@kim"),
     ("555-0425", on_plus),
   ])
   report = """
@@ -519,7 +501,7 @@ test "a suspended line gets no steps, and a shared row suspends its family" with
 }
 
 test "a line that would get steps waits for a change that's near" with scenarios {
-  billed = dated_heading + """
+  billed = dated_billing_of("""
     555-0411,,basic,active,,
     555-0411,,travel,active,,2028-02-27
     555-0412,,basic,active,,
@@ -532,14 +514,14 @@ test "a line that would get steps waits for a change that's near" with scenarios
     555-0415,lee,basic,active,,
     555-0415,lee,family_20,active,2028-03-01,
     555-0416,lee,basic,active,,
-    """
-  roaming = "{on_basic} roaming,,"
+    """)
+  roaming = "{on_basic} roaming"
   live = network_of([
     ("555-0411", roaming),
     ("555-0412", roaming),
     ("555-0413", roaming),
     ("555-0414", roaming),
-    ("555-0415", "sms,, data,, data_gb,2, family_gb,20,lee"),
+    ("555-0415", "{on_basic} family_gb=20@lee"),
     ("555-0416", on_basic),
   ])
   report = """
@@ -559,7 +541,7 @@ test "a line that would get steps waits for a change that's near" with scenarios
 }
 
 test "held comes before suspended, and suspended before waiting" with scenarios {
-  billed = dated_heading + """
+  billed = dated_billing_of("""
     555-0431,,basic,suspended,,
     555-0431,,no_data,active,2027-01-08,
     555-0432,,basic,suspended,2027-01-08,
@@ -569,12 +551,12 @@ test "held comes before suspended, and suspended before waiting" with scenarios 
     555-0435,lee,basic,active,,2027-05-31
     555-0435,kim,next_years_plan,active,2027-06-01,
     555-0436,,classic_voice,active,2027-03-01,
-    """
+    """)
   live = network_of([
     ("555-0431", on_basic),
-    ("555-0433", "sms,, data,, data_gb,2, roaming,,"),
+    ("555-0433", "{on_basic} roaming"),
     ("555-0435", on_basic),
-    ("555-0436", "voice_3g,,"),
+    ("555-0436", "voice_3g"),
   ])
   report = """
     555-0431: held for a person
@@ -604,7 +586,7 @@ test "a line waits at the edges of the calendar, and of the longest wait" with s
   )
 
   with_example(() => {
-    billed = "{dated_heading}555-0301,,basic,active,{dates}"
+    billed = dated_billing_of("555-0301,,basic,active,{dates}")
     expect run_on(billed, plus_network, "--as-of {as_of} --settle 365") == CommandResult {
       stdout: "555-0301: waiting for a change on {change}\n"
         + "1 line: 0 right, 0 to repair in 0 steps, 0 held, 1 waiting\n",
@@ -640,14 +622,12 @@ test "with no dates in billing, the day and the wait change nothing" (day: Date,
   })
 }
 
-const heading = "line,family,bundle,status\n"
-
 test "features that billing doesn't manage are kept, with no gap in the steps" with scenarios {
-  billed = heading + "555-0501,,basic,active\n555-0502,,basic,active\n555-0503,,basic,active"
+  billed = billing_of("555-0501,,basic,active 555-0502,,basic,active 555-0503,,basic,active")
   live = network_of([
-    ("555-0501", "{on_basic} emergency_calls,, voicemail,,"),
-    ("555-0502", "{on_basic} emergency_calls,, fax,, voicemail,,"),
-    ("555-0503", "data,, data_gb,2, emergency_calls,,"),
+    ("555-0501", "{on_basic} emergency_calls voicemail"),
+    ("555-0502", "{on_basic} emergency_calls fax voicemail"),
+    ("555-0503", "data data_gb=2 emergency_calls"),
   ])
   report = """
     555-0502: to repair
@@ -670,15 +650,15 @@ test "features that billing doesn't manage are kept, with no gap in the steps" w
 }
 
 test "a leftover or a pool is kept as it is, and one that's off stays off" with scenarios {
-  billed = heading + """
+  billed = billing_of("""
     555-0511,,plus,ended
     555-0511,,basic,active
     555-0512,,basic,active
     555-0513,,basic,active
-    """
+    """)
   live = network_of([
     ("555-0511", on_plus),
-    ("555-0512", "{on_basic} roaming,, family_gb,20,lee"),
+    ("555-0512", "{on_basic} roaming family_gb=20@lee"),
     ("555-0513", on_basic),
   ])
   report = """
@@ -695,16 +675,16 @@ test "a leftover or a pool is kept as it is, and one that's off stays off" with 
 }
 
 test "a kept feature that's paid for is switched on or adjusted" with scenarios {
-  billed = heading + """
+  billed = billing_of("""
     555-0521,,basic,active
     555-0521,,travel,active
     555-0522,,basic,active
     555-0523,,plus,active
-    """
+    """)
   live = network_of([
     ("555-0521", on_basic),
-    ("555-0522", "sms,, data,, data_gb,7,"),
-    ("555-0523", "sms,, data,, hotspot,, roaming,, data_gb,2,"),
+    ("555-0522", "sms data data_gb=7"),
+    ("555-0523", "sms data hotspot roaming data_gb=2"),
   ])
   report = """
     555-0521: to repair
@@ -722,11 +702,11 @@ test "a kept feature that's paid for is switched on or adjusted" with scenarios 
 }
 
 test "a kept feature outlasts every subscription, but lifts no hold" with scenarios {
-  billed = heading + "555-0531,,classic_voice,ended\n555-0532,,classic_voice,ended"
+  billed = billing_of("555-0531,,classic_voice,ended 555-0532,,classic_voice,ended")
   live = network_of([
-    ("555-0531", "voice_3g,, emergency_calls,,"),
-    ("555-0532", "emergency_calls,,"),
-    ("555-0533", "emergency_calls,,"),
+    ("555-0531", "voice_3g emergency_calls"),
+    ("555-0532", "emergency_calls"),
+    ("555-0533", "emergency_calls"),
   ])
   report = """
     555-0531: to repair
@@ -743,7 +723,7 @@ test "a kept feature outlasts every subscription, but lifts no hold" with scenar
 }
 
 test "a kept feature isn't early and makes no line wait, but is still on" with scenarios {
-  billed = dated_heading + """
+  billed = dated_billing_of("""
     555-0541,,basic,active,,
     555-0541,,travel,active,2027-01-09,
     555-0542,,basic,active,,
@@ -751,12 +731,12 @@ test "a kept feature isn't early and makes no line wait, but is still on" with s
     555-0543,,plus,suspended,,
     555-0544,,basic,active,,2027-01-31
     555-0544,,plus,active,2027-02-01,
-    """
+    """)
   live = network_of([
-    ("555-0541", "{on_basic} roaming,,"),
-    ("555-0542", "{on_basic} roaming,, hotspot,,"),
-    ("555-0543", "roaming,, sms,, voicemail,,"),
-    ("555-0544", "{on_basic} roaming,, hotspot,,"),
+    ("555-0541", "{on_basic} roaming"),
+    ("555-0542", "{on_basic} roaming hotspot"),
+    ("555-0543", "roaming sms voicemail"),
+    ("555-0544", "{on_basic} roaming hotspot"),
   ])
   report = """
     555-0542: waiting for a change on 2027-01-09
@@ -776,9 +756,9 @@ test "a kept feature isn't early and makes no line wait, but is still on" with s
 test "a kept name is matched exactly, and may be repeated or unknown" with scenarios {
   near_miss = each("Voicemail", "'voice mail'", "'voicemail;fax'")
   options = "--keep emergency_calls --keep {near_miss} --keep emergency_calls --keep telex"
-  live = network_of([("555-0551", "{on_basic} emergency_calls,, voicemail,,")])
+  live = network_of([("555-0551", "{on_basic} emergency_calls voicemail")])
   with_example(() => {
-    expect run_on(heading + "555-0551,,basic,active", live, options) == CommandResult {
+    expect run_on(billing_of("555-0551,,basic,active"), live, options) == CommandResult {
       stdout: "555-0551: to repair\n  1. switch off voicemail (stray: no purchase grants it)\n"
         + "1 line: 0 right, 1 to repair in 1 step, 0 held\n",
     }
@@ -786,12 +766,12 @@ test "a kept name is matched exactly, and may be repeated or unknown" with scena
 }
 
 test "--keep needs a name" with scenarios {
-  live = network_of([("555-0561", "{on_basic} voicemail,,")])
+  live = network_of([("555-0561", "{on_basic} voicemail")])
   with_example(() => {
     expect run_command("--help").stdout.contains("--keep FEATURE")
     for empty in ["--keep ''", "--keep="] {
       expect_stopped(
-        run_on(heading + "555-0561,,basic,active", live, "--keep voicemail {empty}"),
+        run_on(billing_of("555-0561,,basic,active"), live, "--keep voicemail {empty}"),
         not_a_name,
       )
     }
@@ -799,18 +779,18 @@ test "--keep needs a name" with scenarios {
 }
 
 test "a kept feature in a new one's way holds a line that would get steps" with scenarios {
-  billed = dated_heading + """
+  billed = dated_billing_of("""
     555-0571,,basic,active,,
     555-0571,,hd_voice,active,,
     555-0572,,basic,suspended,,
     555-0573,,basic,active,2027-01-08,
     555-0574,,basic,active,,
-    """
+    """)
   live = network_of([
-    ("555-0571", "voice_3g,, data_bar,, fax,,"),
-    ("555-0572", "sms,, data_bar,,"),
-    ("555-0573", "data_bar,,"),
-    ("555-0574", "{on_basic} data_bar,,"),
+    ("555-0571", "voice_3g data_bar fax"),
+    ("555-0572", "sms data_bar"),
+    ("555-0573", "data_bar"),
+    ("555-0574", "{on_basic} data_bar"),
   ])
   report = """
     555-0571: held for a person
@@ -865,9 +845,9 @@ test "a kept name that's blank, padded or really a list stops the run" with scen
     ("voicemail,fax", unknown_with_comma("voicemail,fax")),
   )
 
-  live = network_of([("555-0611", "{on_basic} emergency_calls,, voicemail,,")])
+  live = network_of([("555-0611", "{on_basic} emergency_calls voicemail")])
   with_example(() => {
-    expect_stopped(run_on(heading + "555-0611,,basic,active", live, "--keep '{name}'"), message)
+    expect_stopped(run_on(billing_of("555-0611,,basic,active"), live, "--keep '{name}'"), message)
   })
 }
 
@@ -876,8 +856,8 @@ test "a kept name that's blank, padded or really a list stops the run" with scen
 fn expect_kept_or_refused(char: Char, position: u8) {
   name = ["{char}fax", "f{char}ax", "fax{char}"][position % 3]
   options = shlex.join(["--keep=voicemail", "--keep={name}"])
-  billed = heading + "1,,basic,active\n2,,basic,active"
-  live = network_of([("1", "{on_basic} voicemail,,"), ("2", on_basic)])
+  billed = billing_of("1,,basic,active 2,,basic,active")
+  live = network_of([("1", "{on_basic} voicemail"), ("2", on_basic)])
   all_right = CommandResult { stdout: "2 lines: 2 right, 0 to repair in 0 steps, 0 held\n" }
   listing = fixtures.catalog_file.replace(`"sms": `, `"sms": "switch", ` + json.encode(name) + ": ")
   _ = catalog.parse(listing) catch _ {
@@ -913,11 +893,11 @@ test "so is one with a comma, a space or a control character, wherever that is" 
 }
 
 test "a second billing export stops the run" with scenarios {
-  live = network_of([("555-0621", "{on_basic} voice_3g,,")])
+  live = network_of([("555-0621", "{on_basic} voice_3g")])
   with_example(() => {
-    write_file("addons", heading + "555-0621,,classic_voice,active")
+    write_file("addons", billing_of("555-0621,,classic_voice,active"))
     expect_stopped(
-      run_on(heading + "555-0621,,basic,active", live, "--billing addons"),
+      run_on(billing_of("555-0621,,basic,active"), live, "--billing addons"),
       "--billing was given twice (see --help)",
     )
   })
@@ -941,9 +921,11 @@ test "no option but --keep can be given twice, even with the same value" with sc
 }
 
 test "a kept feature that's on, and that an active bundle excludes, holds the line" with scenarios {
-  bars = `"no_roaming": {"excludes": ["roaming"]}, `
-    + `"family_bar": {"shared": true, "excludes": ["roaming"]}, `
-  billed = dated_heading + """
+  offers = fixtures.catalog_with([
+    `"no_roaming": {"excludes": ["roaming"]}`,
+    `"family_bar": {"shared": true, "excludes": ["roaming"]}`,
+  ])
+  billed = dated_billing_of("""
     555-0631,,basic,active,,
     555-0631,,no_roaming,active,,
     555-0631,,no_roaming,active,,
@@ -962,12 +944,12 @@ test "a kept feature that's on, and that an active bundle excludes, holds the li
     555-0637,lee,family_bar,active,,
     555-0638,lee,basic,active,,
     555-0638,lee,no_roaming,active,,
-    """
-  roaming = "{on_basic} roaming,,"
+    """)
+  roaming = "{on_basic} roaming"
   live = network_of([
     ("555-0631", roaming),
-    ("555-0632", "{on_basic} volte,, voice_3g,, fax,,"),
-    ("555-0633", "{on_basic} voice_3g,,"),
+    ("555-0632", "{on_basic} volte voice_3g fax"),
+    ("555-0633", "{on_basic} voice_3g"),
     ("555-0634", roaming),
     ("555-0635", roaming),
     ("555-0636", roaming),
@@ -991,7 +973,7 @@ test "a kept feature that's on, and that an active bundle excludes, holds the li
 
     """
   with_example(() => {
-    write_file("catalog", fixtures.catalog_file.replace(`"basic":`, bars + `"basic":`))
+    write_file("catalog", offers)
     expect run_on(billed, live, "--as-of 2027-01-08 --settle 2 --keep roaming --keep voice_3g")
       == CommandResult { exit_code: 1, stdout: report }
     expect read_file("repairs") == "step,line,action,feature,amount,pool,cause\n"
@@ -1072,7 +1054,7 @@ test "a circle holds a line before a suspension or a kept feature does" with sce
     ],
     features: [`"fax": "switch"`, `"telex": "switch"`],
   )
-  billed = heading + """
+  billed = billing_of("""
     555-0701,,fax_line,active
     555-0701,,telex_line,active
     555-0701,,no_roaming,active
@@ -1082,9 +1064,8 @@ test "a circle holds a line before a suspension or a kept feature does" with sce
     555-0703,,telex_line,active
     555-0704,,fax_line,ended
     555-0704,,telex_line,ended
-    """
-  live =
-    network_of([("555-0701", "roaming,,"), ("555-0703", "telex,,"), ("555-0704", "telex,, fax,,")])
+    """)
+  live = network_of([("555-0701", "roaming"), ("555-0703", "telex"), ("555-0704", "telex fax")])
   report = """
     555-0701: held for a person
       circular prerequisites keep these off: fax, telex
@@ -1105,7 +1086,7 @@ test "a circle holds a line before a suspension or a kept feature does" with sce
 }
 
 test "a line is held if billing is unclear, or lacks a requirement" with scenarios {
-  billed = heading + """
+  billed = billing_of("""
     555-0711,lee,basic,active
     555-0711,kim,travel,active
     555-0712,ng,basic,active
@@ -1116,13 +1097,13 @@ test "a line is held if billing is unclear, or lacks a requirement" with scenari
     555-0715,,travel,active
     555-0716,,basic,active
     555-0716,,gold,ended
-    """
+    """)
   live = network_of([
     ("555-0711", on_basic),
     ("555-0712", on_basic),
     ("555-0713", on_basic),
     ("555-0714", on_basic),
-    ("555-0715", "data,, roaming,,"),
+    ("555-0715", "data roaming"),
     ("555-0716", on_basic),
   ])
   report = """
@@ -1145,17 +1126,17 @@ test "a line is held if billing is unclear, or lacks a requirement" with scenari
 }
 
 test "allowances add up across a line's purchases, and a pool across its family's" with scenarios {
-  billed = heading + """
+  billed = billing_of("""
     555-0721,lee,basic,active
     555-0721,lee,top_up,active
     555-0721,lee,top_up,active
     555-0721,lee,family_20,active
     555-0722,lee,basic,active
     555-0722,lee,family_20,active
-    """
+    """)
   live = network_of([
-    ("555-0721", "sms,, data,, data_gb,99, family_gb,20,lee"),
-    ("555-0722", "sms,, data,, data_gb,, family_gb,40,lee"),
+    ("555-0721", "sms data data_gb=99 family_gb=20@lee"),
+    ("555-0722", "sms data data_gb family_gb=40@lee"),
   ])
   report = """
     555-0721: to repair
@@ -1172,7 +1153,7 @@ test "allowances add up across a line's purchases, and a pool across its family'
 }
 
 test "a line that leaves its family loses the pool, or moves to its new family's" with scenarios {
-  billed = heading + """
+  billed = billing_of("""
     555-0731,lee,basic,ended
     555-0731,,basic,active
     555-0732,lee,basic,active
@@ -1180,8 +1161,8 @@ test "a line that leaves its family loses the pool, or moves to its new family's
     555-0733,lee,basic,ended
     555-0733,kim,basic,active
     555-0733,kim,family_20,active
-    """
-  in_pool = "{on_basic} family_gb,20,lee"
+    """)
+  in_pool = "{on_basic} family_gb=20@lee"
   live = network_of([("555-0731", in_pool), ("555-0732", in_pool), ("555-0733", in_pool)])
   report = """
     555-0731: to repair
@@ -1201,7 +1182,7 @@ test "a kept feature that's in the way hides those that are only excluded" with 
     `"no_roaming": {"excludes": ["roaming"]}`,
     `"bars": {"excludes": ["roaming", "hotspot", "roaming"]}`,
   ])
-  billed = heading + """
+  billed = billing_of("""
     555-0741,,basic,active
     555-0741,,hd_voice,active
     555-0741,,no_roaming,active
@@ -1212,12 +1193,12 @@ test "a kept feature that's in the way hides those that are only excluded" with 
     555-0743,,basic,active
     555-0744,,basic,ended
     555-0744,,travel,ended
-    """
+    """)
   live = network_of([
-    ("555-0741", "{on_basic} roaming,, voice_3g,,"),
-    ("555-0742", "{on_basic} hotspot,, roaming,,"),
-    ("555-0743", "data_bar,,"),
-    ("555-0744", "data,, roaming,,"),
+    ("555-0741", "{on_basic} roaming voice_3g"),
+    ("555-0742", "{on_basic} hotspot roaming"),
+    ("555-0743", "data_bar"),
+    ("555-0744", "data roaming"),
   ])
   report = """
     555-0741: held for a person

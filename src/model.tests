@@ -6,6 +6,7 @@ import time { Date }
 import ./audit
 import ./billing
 import ./catalog
+import ./fixtures { pick }
 import ./network
 import ./term { SettleDays }
 
@@ -53,8 +54,6 @@ data World {
 }
 
 fn Offer.has(self, feature: Str) -> Bool { (@grants + @allowances.keys()).has(feature) }
-
-fn pick(edit rng: Rng, choices: [Text]) -> Text { choices[rng.below(choices.size)] }
 
 fn some_of(edit rng: Rng, choices: [Text], percent: Int) -> List<Text> {
   choices.filter(_ => rng.below(100) < percent)
