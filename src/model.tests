@@ -339,11 +339,30 @@ fn lacks(wanted: Live, live: Live, feature: Str) -> Bool {
   is_outside_pool or (not is_switch and level(had) < level(bought))
 }
 
+// A row of the repair list, as it's written. `setting` is its "amount,pool" cells.
+data Listed { number: Text, line: Text, action: Text, feature: Text, setting: Text, cause: Text }
+
+fn listed_rows(found: audit.Audit) -> List<Listed> {
+  found.repair_list.lines()[1..].map(row => {
+    [number, line, action, feature, amount, pool, cause] =
+      row.split(',').list() else panic("a row has 7 cells")
+    Listed { number, line, action, feature, setting: "{amount},{pool}", cause }
+  })
+}
+
+fn listed_for(found: audit.Audit, line: Str) -> List<Listed> {
+  listed_rows(found).filter(row => row.line == line)
+}
+
+fn is_held(found: audit.Audit, line: Str) -> Bool {
+  found.report.lines().has("{line}: held for a person")
+}
+
 // Applies one line's rows of the repair list, and checks each one on the way.
-fn apply(rows: [Str], bought: [Offer], unbought: [Unbought], wanted: Live, edit live: Live) {
+fn apply(rows: [Listed], bought: [Offer], unbought: [Unbought], wanted: Live, edit live: Live) {
   var after_last_on = copy live, has_cut = false
   for at, row in rows {
-    [_, _, action, feature, amount, pool, _] = row.split(',').list() else panic("a row has 7 cells")
+    (action, feature) = (row.action, row.feature)
     expect live.get(feature) != wanted.get(feature)
     expect live.has(feature) == (action != "on")
     if action == "on" {
@@ -366,9 +385,9 @@ fn apply(rows: [Str], bought: [Offer], unbought: [Unbought], wanted: Live, edit 
       expect not is_relied_on(unbought, live, feature)
 
       // It goes off early only for the very next feature, once nothing else is free to come on.
-      if rows[at..].first_where(later => not later.contains(",off,")) is some(next) {
-        expect next.contains(",on,")
-        expect is_in_way(with_supports(unbought, feature), after_last_on, next.split(',').list()[3])
+      if rows[at..].first_where(later => later.action != "off") is some(next) {
+        expect next.action == "on"
+        expect is_in_way(with_supports(unbought, feature), after_last_on, next.feature)
         expect wanted.keys().all(other => {
           live.has(other)
             or not is_ready(bought, live, other)
@@ -378,87 +397,107 @@ fn apply(rows: [Str], bought: [Offer], unbought: [Unbought], wanted: Live, edit 
 
       _ = live.swap_remove(feature)
     } else {
-      live[feature] = "{amount},{pool}"
+      live[feature] = row.setting
       if action == "on" { after_last_on = copy live }
     }
   }
 }
 
-fn World.check_line(self, line: Str, found: audit.Audit) {
-  rows = found.repair_list.lines().filter(row => row.split(',').get(1) == line)
-  is_held = found.report.lines().has("{line}: held for a person")
-  var live = copy @live[line]
-  if live.is_empty() and not @sales.any(sale => sale.line == line) {
-    expect rows.is_empty() and not is_held  // Neither file mentions it.
-    return
-  }
-
-  if is_held { expect rows.is_empty() }
-  bought = @bought(line) else {
-    expect is_held
-    return
-  }
-
+// What a line should end with: what it has bought, and the other kept features that it has.
+fn World.wanted(self, line: Str, bought: [Offer]) -> Live {
   var wanted = expected_settings(bought, @families(line).keys().join(""))
-  unbought = @unbought(line, bought)
-  kept = unbought.filter(item => item.is_kept)
-  for item in kept { wanted[item.feature] = live[item.feature] }
-
-  has_kept_in_way = @left_alone(line, wanted) is none
-    and wanted.any((feature, _) => not live.has(feature) and is_in_way(kept, live, feature))
-  said = section(found.report, line)
-  if has_kept_in_way or not can_all_start(bought, wanted, live) {
-    expect is_held and not said.any(reason => reason.ends_with("which is kept"))
-    return
+  for item in @unbought(line, bought) {
+    if item.is_kept { wanted[item.feature] = @live[line][item.feature] }
   }
 
-  if @left_alone(line, wanted) is some(expected) {
-    expect said == expected and rows.is_empty()
-    return
-  }
+  wanted
+}
+
+fn World.has_kept_in_way(self, line: Str, bought: [Offer], wanted: Live) -> Bool {
+  live = @live[line]
+  kept = @unbought(line, bought).filter(item => item.is_kept)
+  wanted.any((feature, _) => not live.has(feature) and is_in_way(kept, live, feature))
+}
+
+fn World.is_known(self, line: Str) -> Bool {
+  not @live[line].is_empty() or @sales.any(sale => sale.line == line)
+}
+
+type Outcome =
+  | unknown  // neither export mentions the line
+  | held     // for a reason whose words the model doesn't give
+  | no_steps(said: List<Text>)
+  | put_right(bought: List<Offer>, wanted: Live)  // which may take no steps
+
+// The first of these that fits is what should become of the line.
+fn World.outcome(self, line: Str) -> Outcome {
+  if not @is_known(line) { return :unknown }
+  bought = @bought(line) else return :held
+  wanted = @wanted(line, bought)
+  if not can_all_start(bought, wanted, @live[line]) { return :held }
+  if @left_alone(line, wanted) is some(said) { return :no_steps(said) }
+  if @has_kept_in_way(line, bought, wanted) { return :held }
 
   reasons = @excluded_and_kept(line)
-  if not reasons.is_empty() {
-    expect said == ["{line}: held for a person"] + reasons
-    return
-  }
+  if not reasons.is_empty() { return :no_steps(["{line}: held for a person"] + reasons) }
+  :put_right(bought, wanted)
+}
 
-  expect not is_held
-  expect said.size == if rows.is_empty() { 0 } else { rows.size + 1 }
-  apply(rows, bought, unbought, wanted, edit live)
+fn World.check_steps(self, line: Str, rows: [Listed], bought: [Offer], wanted: Live) {
+  var live = copy @live[line]
+  apply(rows, bought, @unbought(line, bought), wanted, edit live)
   expect live == wanted
   expect not bought.any(offer => offer.excludes.any(feature => live.has(feature)))
 
   // With no exclusions in play, switching off comes last.
   if @offers.all((_, offer) => offer.excludes.is_empty()) {
-    expect rows.map(row => row.contains(",off,")).is_sorted()
+    expect rows.map(row => row.action == "off").is_sorted()
   }
+}
 
-  for at, row in rows {
-    [_, _, _, feature, _, _, cause] = row.split(',').list() else panic("a row has 7 cells")
-    is_left_over = @ended(line).any(offer => offer.has(feature))
-    is_plan_change = is_left_over or lacks(wanted, @live[line], feature)
-    upcoming = @granting(line, "upcoming", feature).map(sale => (sale.starts else 0, sale.bundle))
-    if not is_plan_change and upcoming.sorted().first() is some((day, bundle)) {
-      expect cause == "early" and said[at + 1].ends_with("(early: {bundle} starts on {date(day)})")
-    } else {
-      expect cause == if is_plan_change { "plan_change" } else { "stray" }
+fn World.check_cause(self, row: Listed, sentence: Str, wanted: Live) {
+  (line, feature) = (row.line, row.feature)
+  is_left_over = @ended(line).any(offer => offer.has(feature))
+  upcoming = @granting(line, "upcoming", feature).map(sale => (sale.starts else 0, sale.bundle))
+  if is_left_over or lacks(wanted, @live[line], feature) {
+    expect row.cause == "plan_change"
+  } else if upcoming.sorted().first() is some((day, bundle)) {
+    expect row.cause == "early" and sentence.ends_with("(early: {bundle} starts on {date(day)})")
+  } else {
+    expect row.cause == "stray"
+  }
+}
+
+fn World.check_line(self, line: Str, found: audit.Audit) {
+  (rows, said) = (listed_for(found, line), section(found.report, line))
+  match @outcome(line) {
+    :unknown => { expect rows.is_empty() and said.is_empty() }
+    :held => {
+      expect rows.is_empty() and is_held(found, line)
+      expect not said.any(reason => reason.ends_with("which is kept"))
+    }
+    :no_steps(expected) => { expect rows.is_empty() and said == expected }
+    :put_right(bought, wanted) => {
+      expect not is_held(found, line)
+      expect said.size == if rows.is_empty() { 0 } else { rows.size + 1 }
+      @check_steps(line, rows, bought, wanted)
+      for at, row in rows { @check_cause(row, said[at + 1], wanted) }
     }
   }
 }
 
 // How the report begins the sentence for a row of the repair list.
-fn sentence_start(row: Str, live: Live) -> Text {
-  [number, _, action, feature, amount, pool, cause] =
-    row.split(',').list() else panic("a row has 7 cells")
-  to = setting_in_words("{amount},{pool}")
-  words = match action {
-    "on" => if amount == "" { "switch on {feature}" } else { "switch on {feature} at {to}" }
+fn sentence_start(row: Listed, live: Live) -> Text {
+  (feature, to) = (row.feature, setting_in_words(row.setting))
+  words = match row.action {
+    "on" if row.setting.starts_with(",") => "switch on {feature}"
+    "on" => "switch on {feature} at {to}"
     "adjust" => "adjust {feature} from {setting_in_words(live[feature])} to {to}"
     else => "switch off {feature}"
   }
 
-  "  {number}. {words} ({if cause == "plan_change" { "half-finished plan change" } else { cause }}: "
+  cause = if row.cause == "plan_change" { "half-finished plan change" } else { row.cause }
+  "  {row.number}. {words} ({cause}: "
 }
 
 fn setting_in_words(cells: Str) -> Text {
@@ -468,7 +507,7 @@ fn setting_in_words(cells: Str) -> Text {
 
 // A person reads the report and a program applies the list, so the two have to say the same.
 fn World.check_report(self, found: audit.Audit) {
-  rows = found.repair_list.lines()[1..]
+  rows = listed_rows(found)
   report = found.report.lines()
   var line = "", repaired = 0, held = 0, suspended = 0, waiting = 0, at = 0, is_repairing = false
   for text in report[..report.size - 1] {
@@ -484,19 +523,32 @@ fn World.check_report(self, found: audit.Audit) {
         else => waiting += 1
       }
     } else if is_repairing {
-      expect rows[at].starts_with("{at + 1},{line},")
+      expect rows[at].number == "{at + 1}" and rows[at].line == line
       expect text.starts_with(sentence_start(rows[at], @live[line]))
       at += 1
     }
   }
 
-  known = lines.count(name => not @live[name].is_empty() or @sales.any(sale => sale.line == name))
+  known = lines.count(name => @is_known(name))
   expect at == rows.size and found.held_lines == held
   expect report[report.size - 1]
     == "{known.with_noun("line", "lines")}: {known - repaired - held - suspended - waiting} right, "
       + "{repaired} to repair in {at.with_noun("step", "steps")}, {held} held"
       + (if suspended > 0 { ", {suspended} suspended" } else { "" })
       + (if waiting > 0 { ", {waiting} waiting" } else { "" })
+}
+
+fn unnumbered(rows: [Listed]) -> List<Listed> { rows.map(row => Listed { ..row, number: "" }) }
+
+// Unless it holds the line, keeping is the same as picking those rows out of the list by hand.
+fn World.check_against_plain(self, line: Str, found: audit.Audit, plain: audit.Audit) {
+  if is_held(plain, line) {
+    expect section(found.report, line) == section(plain.report, line)
+  } else if not is_held(found, line) {
+    spared =
+      listed_for(plain, line).filter(row => row.action != "off" or not @keep.has(row.feature))
+    expect unnumbered(listed_for(found, line)) == unnumbered(spared)
+  }
 }
 
 test "applying the repair list gives each line what it bought, safely" (seed: u64) {
@@ -506,26 +558,6 @@ test "applying the repair list gives each line what it bought, safely" (seed: u6
     found = world.audited()
     for line in lines { world.check_line(line, found) }
     world.check_report(found)
-  }
-}
-
-// A line's rows of the repair list, without their numbers.
-fn unnumbered_rows(found: audit.Audit, line: Str) -> List<Text> {
-  found.repair_list.lines().filter_map(row => {
-    rest = try row.cut(',').1
-    if rest.starts_with("{line},") { copy rest } else { none }
-  })
-}
-
-// Unless it holds the line, keeping is the same as picking those rows out of the list by hand.
-fn World.check_against_plain(self, line: Str, found: audit.Audit, plain: audit.Audit) {
-  held = "{line}: held for a person"
-  if plain.report.lines().has(held) {
-    expect section(found.report, line) == section(plain.report, line)
-  } else if not found.report.lines().has(held) {
-    expect unnumbered_rows(found, line) == unnumbered_rows(plain, line).filter(row => {
-      not @keep.any(feature => row.starts_with("{line},off,{feature},"))
-    })
   }
 }
 
