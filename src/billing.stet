@@ -314,9 +314,11 @@ fn Billing.active_purchases(self, line: LineName, family: Text?) -> List<Purchas
   }
 
   names = counts.keys().sorted()
+  prove names.all_distinct(name => name)
   purchases =
     names.map(name => Purchase { name, bundle: @catalog.bundles[name], count: counts[name] })
   prove every at, name in names { purchases[at].name == name }
+  prove purchases.all_distinct(purchase => purchase.name)
   prove every name, _ in counts {
     any purchase in purchases { purchase.name == name }
   }
