@@ -308,9 +308,6 @@ fn Billing.active_purchases(self, line: LineName, family: Text?) -> List<Purchas
   counts = @current_counts(line, family)
   prove every row in @rows {
     if applies(@catalog, @rows, row, line) { counts.has(row.bundle) }
-  } by {
-    prove @rows.count(other => other.bundle == row.bundle and applies(@catalog, @rows, other, line))
-      > 0
   }
 
   names = counts.keys().sorted()

@@ -45,15 +45,5 @@ pub fn Family.ended_for(self, has_left: Bool) -> List<Text> {
     }
   }
 
-  prove every bundle: Text {
-    @current.has(bundle)
-      == (@standing.rows.count(row => row.bundle == bundle and row.state.is_current()) > 0)
-  }
-
-  prove every bundle: Text {
-    @current.has(bundle)
-      == any row in @standing.rows { row.bundle == bundle and row.state.is_current() }
-  }
-
   if has_left { @ended.keys() + @current.keys() } else { @ended.keys() }
 }

@@ -255,6 +255,8 @@ fn Draft.switch_on_missing(edit self, job: Job, take missing: Missing) {
 
     prove every feature in waiting { ready.has(feature) == @has_all(prerequisites[feature]) }
     prove every feature in waiting { ready.has(feature) == @is_ready(job, feature) }
+
+    // With nothing ready, those that wait would be a deadlock, so the panic below is never reached.
     prove if ready.is_empty() { is_deadlock(job.account, job.live, waiting) } by {
       prove every feature in waiting { not @is_ready(job, feature) }
 
@@ -268,6 +270,8 @@ fn Draft.switch_on_missing(edit self, job: Job, take missing: Missing) {
         any other in waiting { waits_for(job.account, feature, other) }
       }
     }
+
+    prove not ready.is_empty()
 
     next = @least_disturbing(job, ready) else panic("only a deadlock leaves nothing ready")
     prove if @has_any_in_way(job, next) {
