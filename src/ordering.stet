@@ -66,7 +66,7 @@ fn prerequisite_links(account: Account, features: [Text]) -> Links {
 
   var relevant = Set.of(features)
   relevant.extend(account.active.flat_map(purchase => purchase.bundle.requires))
-  Map.of(relevant.keys(), feature => (feature, direct_prerequisites(account, feature)))
+  Map.of(relevant.into_list(), feature => (feature, direct_prerequisites(account, feature)))
 }
 
 // The prerequisites of each of these purchased features, and theirs in turn.

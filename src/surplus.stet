@@ -262,6 +262,7 @@ pub fn Surplus.with_dependents(self, features: [Text]) -> List<Text> {
 
   claim @has_dependents_first(result)
 
+  if features.is_empty() { return [] }
   prove @has_dependents_first(@unbought)
   affected = Set.of(affected_by(@dependents, features))
   prove every feature in features { is_dependent(@dependents, feature, feature) } by {
