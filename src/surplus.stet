@@ -292,5 +292,11 @@ pub fn Surplus.with_dependents(self, features: [Text]) -> List<Text> {
     }
   }
 
-  @unbought.filter(feature => affected.has(feature))
+  found = @unbought.filter(feature => affected.has(feature))
+  prove every feature: Text {
+    found.has(feature) == (@unbought.has(feature) and affected.has(feature))
+  }
+
+  prove @has_dependents_first(found)
+  found
 }
